@@ -1,0 +1,18 @@
+# Notes
+
+## Open questions about the spec
+- **Which squares are "every square"?** Taken as every square of every sock. The socks make one pile
+  with a ragged edge and no gaps inside it, and the graph paper around it is out of play.
+- **Where is the needle, and which side does the thread start on?** The needle has a bare square of
+  its own between the socks. The thread enters its first sock above the wool.
+- **Does a hole count toward a demand?** Yes, once, since one of its two passes is on top.
+- **What is "guessing"?** Pencilling something in and following it until it fails. No puzzle needs that.
+
+## Rules that must always hold
+1. The answer sheet shows a thread that obeys every rule printed on the puzzle.
+2. No other thread solves the puzzle.
+3. I never have to guess.
+4. The grade names the hardest deduction that I need: no easier ones will do, and I need no harder.
+5. Every sock has a hole, and is left half mended while the needle attends to a rival.
+6. The sheet shows the puzzle that was checked, and doesn't give its answer away.
+7. Everything is black on white and fits the page, with squares big enough for a pencil.
