@@ -1,0 +1,3 @@
+// One Needle, Several Socks: a maker of printable thread puzzles.
+
+fn main() { Log.line("socks: no trials are ready yet") }
