@@ -1,0 +1,148 @@
+// What a person has worked out so far: where the thread goes, where it can't, and what follows
+// about its sides.
+import ./board { Board, SockId }
+import ./grid { Direction, Spot }
+import ./rules { Side }
+import ./ties { Ties }
+
+pub type PassId = Size
+pub type LinkId = Size
+
+// One trip of the thread through a square. A hole has two, one across and one down.
+pub data Pass {
+  spot: Spot,
+  sock: SockId?,
+  is_hole: Bool,
+  needed: Int,    // How many more of its links the thread has to use.
+  open: Int = 0,  // How many of its links are undecided.
+  links: [LinkId?; 4] = [none; 4],
+}
+
+pub type Mark = open | thread | ruled_out
+
+// A place where the thread could step between two squares. It's a seam if their socks differ.
+pub data Link { from: PassId, to: PassId, is_seam: Bool, mark: Mark = :open }
+
+pub type Pencil {
+  pub readonly passes: List<Pass>,
+  pub readonly links: List<Link> = [],
+  pub readonly open_links: Int = 0,
+  // Passes whose sides depend on each other, by way of thread or of holes.
+  pub readonly sides: Ties,
+  // Passes on one piece of thread. The needle and the knot start out tied, so that reaching the
+  // knot too soon counts as closing a loop.
+  pieces: Ties,
+  links_to_draw: Int,
+  needle: PassId,
+  // Passes whose links have changed since `next_changed` last returned them.
+  changed: List<PassId>,
+}
+
+pub fn Pencil.new(board: Board) -> Pencil {
+  // Each square's pass for a thread that goes across, and down. They differ only at a hole.
+  var across: [PassId; grid.area] = [0; grid.area], down: [PassId; grid.area] = [0; grid.area]
+  var passes = List<Pass>()
+  for spot in 0..grid.area {
+    square = board.squares[spot]
+    needed = if spot == board.needle or spot == board.knot { 1 } else { 2 }
+    across[spot] = passes.size
+    for _ in 0..square.passes() {
+      down[spot] = passes.size
+      passes.push(Pass { spot, sock: square.sock(), is_hole: square is :hole(_), needed })
+    }
+  }
+
+  count = passes.size
+  var pencil = Pencil {
+    passes,
+    sides: Ties(count),
+    pieces: Ties(count),
+    links_to_draw: count - 1,
+    needle: across[board.needle],
+    changed: List.filled_by(count, pass => pass),
+  }
+
+  pencil.pieces.tie(across[board.needle], across[board.knot])
+  for spot in 0..grid.area {
+    if board.squares[spot] is :paper { continue }
+    if board.squares[spot] is :hole(_) {
+      pencil.sides.tie(across[spot], down[spot], opposite: true)
+    }
+
+    if board.next(spot, :right) is some(next) {
+      pencil.add_link(across[spot], :right, across[next])
+    }
+
+    if board.next(spot, :down) is some(next) { pencil.add_link(down[spot], :down, down[next]) }
+  }
+
+  pencil
+}
+
+fn Pencil.add_link(edit self, from: PassId, direction: Direction, to: PassId) {
+  @passes[from].links[Int(direction)] = @links.size
+  @passes[to].links[Int(grid.opposite(direction))] = @links.size
+  @passes[from].open += 1
+  @passes[to].open += 1
+  @open_links += 1
+  @links.push(Link { from, to, is_seam: @passes[from].sock != @passes[to].sock })
+}
+
+pub fn Pencil.draw(edit self, id: LinkId) {
+  link = @links[id]
+  @decide(id, :thread)
+  @passes[link.from].needed -= 1
+  @passes[link.to].needed -= 1
+  @links_to_draw -= 1
+  @pieces.tie(link.from, link.to)
+  @sides.tie(link.from, link.to, opposite: link.is_seam)
+}
+
+pub fn Pencil.rule_out(edit self, id: LinkId) { @decide(id, :ruled_out) }
+
+fn Pencil.decide(edit self, id: LinkId, mark: Mark) {
+  require @links[id].mark is :open
+
+  @links[id].mark = mark
+  @open_links -= 1
+  for pass in [@links[id].from, @links[id].to] {
+    @passes[pass].open -= 1
+    @changed.push(pass)
+  }
+}
+
+pub fn Pencil.next_changed(edit self) -> PassId? { @changed.pop() }
+
+pub fn Pencil.is_finished(self) -> Bool { @open_links == 0 }
+
+pub fn Pencil.would_close_loop(self, link: Link) -> Bool {
+  @links_to_draw > 1 and @pieces.are_tied(link.from, link.to)
+}
+
+// Whether the sides at this link's ends are tied in a way that drawing it would contradict.
+pub fn Pencil.would_clash(self, link: Link) -> Bool {
+  @sides.are_opposite(link.from, link.to) == not link.is_seam
+}
+
+pub fn Pencil.side(self, pass: PassId) -> Side? {
+  if try @sides.are_opposite(pass, @needle) { :above } else { :beneath }
+}
+
+// Follows the pencilled thread from the needle, as far as it goes.
+pub fn Pencil.thread(self) -> List<Spot> {
+  var thread = List<Spot>(), pass = @needle, came_by: LinkId? = none
+  loop {
+    thread.push(@passes[pass].spot)
+    onward = @passes[pass].links.first_where(slot => {
+      slot is some(id) and slot != came_by and @links[id].mark is :thread
+    })
+
+    some(some(id)) = onward else return thread
+    came_by = id
+    pass = @links[id].far_end(pass)
+  }
+}
+
+pub fn Link.far_end(self, pass: PassId) -> PassId {
+  if pass == @from { @to } else { @from }
+}
