@@ -1,28 +1,40 @@
 // Solves a board as a person would, one sure step at a time. Nothing here pencils in a guess or
 // rubs anything out.
 import ./board { Board }
+import ./counting
+import ./grades { Grade, Technique }
 import ./grid { Spot }
-import ./pencil { Link, Pencil }
-
-// The kinds of deduction, easiest first.
-pub type Technique = exits | loops | sides
+import ./pencil { Link, Pass, PassId, Pencil }
+import ./ties { Standing }
 
 // One deduction: where it was made, and how many links were still undecided after it.
 pub data Step { technique: Technique, spot: Spot, open_links: Int }
 
 pub data Working { pencil: Pencil, steps: List<Step> }
 
-// Takes the easiest step that there is, until the board is solved or none is left.
-pub fn solve(board: Board) -> Working {
+// The grade of the hardest step that was taken.
+pub fn Working.grade(self) -> Grade {
+  hardest = @steps.max_by(step => Int(step.technique)) else return :routine
+  hardest.technique.grade
+}
+
+// Takes the easiest step that there is, until the board is solved or the grade allows no more. So
+// a harder technique is used only where all the easier ones are stuck.
+pub fn solve(board: Board, grade: Grade) -> Working {
   var pencil = Pencil(board), steps = List<Step>()
-  while not pencil.is_finished() { steps.push(easiest_step(edit pencil) else break) }
+  while not pencil.is_finished() {
+    steps.push(easiest_step(edit pencil, board, grade) else break)
+  }
 
   Working { pencil, steps }
 }
 
-fn easiest_step(edit pencil: Pencil) -> Step? {
+fn easiest_step(edit pencil: Pencil, board: Board, grade: Grade) -> Step? {
+  claim if result is some(step) { grade.allows(step.technique) }
+
   for technique in Technique.all {
-    spot = apply(technique, edit pencil) else continue
+    if not grade.allows(technique) { continue }
+    spot = apply(technique, edit pencil, board) else continue
     return Step { technique, spot, open_links: pencil.open_links }
   }
 
@@ -30,13 +42,17 @@ fn easiest_step(edit pencil: Pencil) -> Step? {
 }
 
 // Makes one deduction of this kind, and returns where, or none if there's none to make.
-fn apply(technique: Technique, edit pencil: Pencil) -> Spot? {
+fn apply(technique: Technique, edit pencil: Pencil, board: Board) -> Spot? {
   match technique {
     :exits => settle_exits(edit pencil)
     :loops => rule_out_first(edit pencil, (seen, link) => seen.would_close_loop(link))
     :sides => rule_out_first(edit pencil, (seen, link) => {
       seen.would_clash(link) and seen.side(link.from) is not none
     })
+    :tally => counting.tally(edit pencil, board.demands)
+    :rivals => rule_out_first(edit pencil, (seen, link) => seen.would_clash(link))
+    :sums => counting.sums(edit pencil, board.demands)
+    :forks => settle_fork(edit pencil)
   }
 }
 
@@ -60,4 +76,34 @@ fn rule_out_first(edit pencil: Pencil, is_impossible: fn(Pencil, Link) -> Bool) 
   id = try pencil.links.find_where(link => link.mark is :open and is_impossible(pencil, link))
   pencil.rule_out(id)
   pencil.passes[pencil.links[id].from].spot
+}
+
+// Where a square has a choice of exits, but can't avoid all those that put it on one side, it's on
+// that side.
+fn settle_fork(edit pencil: Pencil) -> Spot? {
+  for id in 0..pencil.passes.size {
+    pass = copy pencil.passes[id]
+    if pass.open == 0 { continue }
+
+    outcomes = standings_by_exit(pencil, id, pass)
+    unavoidable = outcomes.first_where(outcome => {
+      not pencil.sides.are_tied(id, outcome.leader)
+        and outcomes.count(other => other == outcome) > pass.open - pass.needed
+    }) else continue
+
+    pencil.tie_sides(id, unavoidable.leader, unavoidable.is_flipped)
+    return pass.spot
+  }
+
+  none
+}
+
+// Returns where each of its undecided exits would leave this pass standing.
+fn standings_by_exit(pencil: Pencil, id: PassId, pass: Pass) -> List<Standing> {
+  pass.links.filter_map(slot => {
+    link = pencil.links[try slot]
+    if link.mark is not :open { return none }
+    far = pencil.sides.standing(link.far_end(id))
+    Standing { leader: far.leader, is_flipped: far.is_flipped != link.is_seam }
+  })
 }

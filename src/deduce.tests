@@ -5,13 +5,13 @@ import ./small_boards { solvable_board }
 
 test "a hole and its corners need only their exits counted" {
   puzzle = board_of(".bc *Ac .a.", (1, 2))
-  working = solve(puzzle)
+  working = solve(puzzle, :grave)
   expect working.pencil.thread() == thread_of(puzzle, "rruldd")
   expect working.steps.all(step => step.technique is :exits)
 }
 
 test "it stops where it would have to guess" {
-  expect not solve(board_of("*aa aaa aaa", (2, 2))).pencil.is_finished()
+  expect not solve(board_of("*aa aaa aaa", (2, 2)), :grave).pencil.is_finished()
 }
 
 // Checks every mark and every known side against a true solution.
@@ -32,8 +32,29 @@ fn agrees(pencil: Pencil, puzzle: Board, thread: [Spot]) -> Bool {
 
 test "whatever is deduced holds in every solution" (seed: Int) {
   puzzle = solvable_board(seed, each(4, 6))
-  pencil = solve(puzzle).pencil
+  pencil = solve(puzzle, :grave).pencil
   threads = search.solutions(puzzle, Int.max_value())
   expect threads.all(thread => agrees(pencil, puzzle, thread))
   if pencil.is_finished() { expect threads == [pencil.thread()] }
+}
+
+// Most small boards need nothing hard, so this goes through enough of them to meet each technique.
+test "every technique is sound, and a board's grade is the lowest that solves it" {
+  set_time_limit(120s)
+  var uses = [0; 7]
+  for seed in 0..500 {
+    puzzle = solvable_board(seed, 6)
+    working = solve(puzzle, :grave)
+    for step in working.steps { uses[Int(step.technique)] += 1 }
+    if working.grade() is :routine { continue }
+
+    threads = search.solutions(puzzle, Int.max_value())
+    expect threads.all(thread => agrees(working.pencil, puzzle, thread))
+    for grade in Grade.all {
+      is_enough = working.pencil.is_finished() and Int(grade) >= Int(working.grade())
+      expect solve(puzzle, grade).pencil.is_finished() == is_enough
+    }
+  }
+
+  expect uses.all(count => count >= 10)
 }

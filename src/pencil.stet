@@ -29,6 +29,8 @@ pub type Pencil {
   pub readonly open_links: Int = 0,
   // Passes whose sides depend on each other, by way of thread or of holes.
   pub readonly sides: Ties,
+  // Passes on one stretch: a run of thread that stays inside one sock.
+  pub readonly stretches: Ties,
   // Passes on one piece of thread. The needle and the knot start out tied, so that reaching the
   // knot too soon counts as closing a loop.
   pieces: Ties,
@@ -56,6 +58,7 @@ pub fn Pencil.new(board: Board) -> Pencil {
   var pencil = Pencil {
     passes,
     sides: Ties(count),
+    stretches: Ties(count),
     pieces: Ties(count),
     links_to_draw: count - 1,
     needle: across[board.needle],
@@ -96,6 +99,15 @@ pub fn Pencil.draw(edit self, id: LinkId) {
   @links_to_draw -= 1
   @pieces.tie(link.from, link.to)
   @sides.tie(link.from, link.to, opposite: link.is_seam)
+  if not link.is_seam { @stretches.tie(link.from, link.to) }
+}
+
+pub fn Pencil.set_side(edit self, pass: PassId, side: Side) {
+  @sides.tie(pass, @needle, opposite: side is :above)
+}
+
+pub fn Pencil.tie_sides(edit self, a: PassId, b: PassId, opposite: Bool) {
+  @sides.tie(a, b, opposite)
 }
 
 pub fn Pencil.rule_out(edit self, id: LinkId) { @decide(id, :ruled_out) }
