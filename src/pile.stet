@@ -93,11 +93,13 @@ fn snuggest_place(pile: Pile, cut: Cut, edit rng: Rng) -> Sock? {
   }
 
   places.sort_by(((score, _)) => -score)
-  (_, best) = try places.first_where(((_, place)) => {
-    not has_gap(Pile { ..pile, socks: pile.socks + [place] }.squares())
-  })
+  for (_, place) in places {
+    var covered = copy squares
+    for spot in spots_of(place) { covered[spot] = :wool(u8(pile.socks.size)) }
+    if not has_gap(covered) { return place }
+  }
 
-  best
+  none
 }
 
 fn contact(squares: [Square; grid.area], spot: Spot) -> Int {
