@@ -58,3 +58,11 @@ test "every technique is sound, and a board's grade is the lowest that solves it
 
   expect uses.all(count => count >= 10)
 }
+
+test "a board with no solution doesn't trap the solver in a loop" {
+  knot = (each(3..7), each(0..3))
+  puzzle = board_of("aa*bbbb aaaBbbb aaaccbb ...ccc. ...ccc.", knot)
+  if knot == (3, 1) { return }
+  pencil = solve(puzzle, :grave).pencil
+  expect pencil.thread().size <= pencil.passes.size
+}

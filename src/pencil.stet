@@ -140,10 +140,11 @@ pub fn Pencil.side(self, pass: PassId) -> Side? {
   if try @sides.are_opposite(pass, @needle) { :above } else { :beneath }
 }
 
-// Follows the pencilled thread from the needle, as far as it goes.
+// Follows the pencilled thread from the needle, as far as it goes. On a board with no solution,
+// the marks can contradict each other and lead into a loop, so this counts its passes.
 pub fn Pencil.thread(self) -> List<Spot> {
   var thread = List<Spot>(), pass = @needle, came_by: LinkId? = none
-  loop {
+  for _ in 0..@passes.size {
     thread.push(@passes[pass].spot)
     onward = @passes[pass].links.first_where(slot => {
       slot is some(id) and slot != came_by and @links[id].mark is :thread
@@ -153,6 +154,8 @@ pub fn Pencil.thread(self) -> List<Spot> {
     came_by = id
     pass = @links[id].far_end(pass)
   }
+
+  thread
 }
 
 pub fn Link.far_end(self, pass: PassId) -> PassId {
