@@ -1,0 +1,17 @@
+import ./deduce
+import ./rules { Side }
+
+test "the example needs only routine deductions" {
+  expect deduce.solve(puzzle(), :routine).pencil.thread() == thread()
+}
+
+test "the example does what its caption says" {
+  var visits = List<(u8?, Side)>()
+  for step, side in rules.sides(puzzle(), thread()) {
+    visits.push((puzzle().squares[thread()[step]].sock(), side))
+  }
+
+  visits.dedup()
+  expect visits[1..] == [(0, :above), (2, :beneath), (1, :above), (0, :beneath), (2, :above)]
+  expect rules.stitched_on_top(puzzle(), thread(), 0) == 7
+}

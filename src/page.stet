@@ -1,0 +1,81 @@
+// A printed page. Lengths here are in tenths of a millimeter.
+import markup
+import ./figure
+import ./pile { Bounds }
+
+// As wide as A4 and as tall as US Letter, so that it prints at full size on either.
+pub const width = 2100
+pub const height = 2790
+pub const margin = 120
+
+// There are no grays: anything faint is a thin black line.
+const style: Html = """
+  <style>
+  path, rect \{ fill: none; stroke: #000; stroke-linecap: round; stroke-linejoin: round }
+  text \{ font-family: 'Liberation Mono', Menlo, 'DejaVu Sans Mono', 'Courier New', monospace; fill: #000 }
+  .blank \{ fill: #fff; stroke: none }
+  .ink, .badge \{ fill: #000; stroke: none }
+  .rule \{ stroke-width: 3 }
+  .fine \{ stroke-width: 0.35 }
+  .coarse \{ stroke-width: 0.9 }
+  .squares \{ stroke-width: 1.1 }
+  .sock \{ stroke-width: 4.5 }
+  .ribs \{ stroke-width: 1.5 }
+  .hatching \{ stroke-width: 17; stroke-dasharray: 1.5 6; stroke-linecap: butt }
+  .motif \{ stroke-width: 2 }
+  .hole \{ fill: #fff; stroke-width: 3.5 }
+  .bow \{ stroke-width: 4.5 }
+  .tag \{ fill: #fff; stroke-width: 2 }
+  .letter, .demand \{ font-size: 38px; font-weight: bold; text-anchor: middle }
+  .demand \{ font-size: 36px; fill: #fff }
+  .bold \{ font-weight: bold }
+  .italic \{ font-style: italic }
+  </style>
+  """
+
+pub fn document(title: Str, body: Html) -> Text {
+  svg: Html = """
+    <svg xmlns='http://www.w3.org/2000/svg' width='{width / 10}mm' height='{height / 10}mm' viewBox='0 0 {width} {height}'>
+    <title>{title}</title>
+    {style}
+    <rect class='blank' width='{width}' height='{height}'/>
+    {body}</svg>
+
+    """
+  svg.xml()
+}
+
+// The largest squares that fit a pile into a frame with a little paper to spare, up to 16 mm.
+pub fn square_size(pile: Bounds, frame: Bounds) -> Int {
+  min(
+    160,
+    min(frame.columns() * 4 / (pile.columns() * 4 + 1), frame.rows() * 4 / (pile.rows() * 4 + 1)),
+  )
+}
+
+// Fills a frame with graph paper, and centers on it a drawing of a pile that has these bounds.
+pub fn graph(frame: Bounds, pile: Bounds, drawing: Html) -> Html {
+  size = square_size(pile, frame)
+  x = (frame.left + frame.right - (pile.left + pile.right) * size) / 2
+  y = (frame.top + frame.bottom - (pile.top + pile.bottom) * size) / 2
+  window = Bounds {
+    left: (frame.left - x) * figure.square / size,
+    top: (frame.top - y) * figure.square / size,
+    right: (frame.right - x) * figure.square / size,
+    bottom: (frame.bottom - y) * figure.square / size,
+  }
+
+  """
+    <g class='graph' transform='{placed(x, y, size)}'>
+    <path class='fine' d='{figure.ruling(window, figure.square / 4)}'/>
+    <path class='coarse' d='{figure.ruling(window, figure.square)}'/>
+    {drawing}</g>
+    <rect class='rule' x='{frame.left}' y='{frame.top}' width='{frame.columns()}' height='{frame.rows()}'/>
+
+    """
+}
+
+// The transform that puts a figure's origin at (x, y), with squares of this size.
+pub fn placed(x: Int, y: Int, size: Int) -> Text {
+  "translate({x} {y}) scale({size / figure.square}.{(size % figure.square).zero_pad(2)})"
+}
