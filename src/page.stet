@@ -25,6 +25,11 @@ const style: Html = """
   .motif \{ stroke-width: 2 }
   .hole \{ fill: #fff; stroke-width: 3.5 }
   .bow \{ stroke-width: 4.5 }
+  .above \{ stroke-width: 11 }
+  .beneath \{ stroke-width: 7; stroke-dasharray: 14 10; stroke-linecap: butt }
+  .lead \{ stroke-width: 5 }
+  .clearing \{ stroke: #fff; stroke-width: 25; stroke-linecap: butt }
+  .eyelet \{ fill: #fff; stroke: #000; stroke-width: 4 }
   .tag \{ fill: #fff; stroke-width: 2 }
   .letter, .demand \{ font-size: 38px; font-weight: bold; text-anchor: middle }
   .demand \{ font-size: 36px; fill: #fff }
