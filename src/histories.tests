@@ -1,0 +1,23 @@
+import ./board { Demand }
+import ./diagrams { board_of }
+
+expect conduct(2, :argyle, conducts[0], 0) == "Specimen C, argyle, claims to have been here first."
+
+expect conduct(2, :spotted, "regards # as a phase.", 0)
+  == "Specimen C, spotted, regards A as a phase."
+
+test "a sock's rival is one that it touches" {
+  row = board_of("*abc", (3, 0))
+  expect neighbors(row, 0) == [1] and neighbors(row, 1).sorted() == [0, 2]
+}
+
+test "the socks are all odd, and only those with a demand state one" (seed: Int) {
+  var rng = random.new(seed)
+  notes = cases(board_of("*abcdefghi", (9, 0), [Demand { sock: 3, on_top: 1 }]), 9, edit rng)
+  expect Set.of(notes.map(note => note.knit)).size == 9
+  expect Set.of(notes.map(note => note.history)).size == 9
+  for id, note in notes {
+    expect note.demand == if id == 3 { "Demands 1 on top." } else { none }
+    expect not note.conduct.contains("#")
+  }
+}
