@@ -1,5 +1,6 @@
 import ./board { Demand }
 import ./diagrams { board_of }
+import ./stationery
 
 expect conduct(2, :argyle, conducts[0], 0) == "Specimen C, argyle, claims to have been here first."
 
@@ -20,4 +21,9 @@ test "the socks are all odd, and only those with a demand state one" (seed: Int)
     expect note.demand == if id == 3 { "Demands 1 on top." } else { none }
     expect not note.conduct.contains("#")
   }
+}
+
+test "nine of the longest note would still fit the margin" {
+  note = conduct(2, each(Knit.all), conducts[each(0..conducts.size)], 0) + " Demands 14 on top."
+  expect stationery.height_of(List.filled(9, note)) <= stationery.notes_frame.rows()
 }

@@ -1,3 +1,43 @@
 // One Needle, Several Socks: a maker of printable thread puzzles.
+import cli
+import io
+import ./grades { Grade }
+import ./pile { SockCount }
+import ./puzzle_sheet
+import ./trial { Plan, TrialNumber }
 
-fn main() { Log.line("socks: no trials are ready yet") }
+// Saves a study of thread puzzles in FOLDER, as SVG sheets.
+data Options {
+  folder: cli.File,
+  seed: u64?,                // the same seed gives the same study; by default, a random one
+  trials: TrialNumber = 12,  // how many trials to make
+  first: TrialNumber = 1,    // the first trial's number; morale falls as it rises
+  grade: Grade?,             // by default, harder every three trials
+  socks: SockCount?,         // socks on each sheet; by default, more at harder grades
+} where first + trials - 1 <= 999, "trials are numbered up to 999"
+
+Options is cli.Cli { folder as "FOLDER", grade as "--grade" }
+
+fn plan_for(options: Options, seed: u64, number: TrialNumber) -> Plan {
+  grade = options.grade else trial.usual_grade(number)
+  Plan { seed, number, grade, sock_count: options.socks else trial.usual_sock_count(grade) }
+}
+
+fn save_study(options: Options) {
+  // A short seed is easy to copy from a printed sheet.
+  seed = options.seed else u64(Random.below(1_000_000))
+  folder = options.folder.path()
+  io.make_folders(folder)
+  for number in options.first..options.first + options.trials {
+    prepared = trial.prepare(plan_for(options, seed, number))
+    name = "study-{seed}-trial-{number.zero_pad(3)}"
+    io.save("{folder}/{name}.svg", puzzle_sheet.svg(prepared))
+    Console.print("{name}: {prepared.plan.grade.name}, {prepared.plan.sock_count} socks")
+  }
+}
+
+fn main() -> u8 {
+  options = cli.read<Options>("socks") catch e { return cli.report(e) }
+  save_study(options) catch e { return io.report(1, "socks: {e}") }
+  0
+}

@@ -32,8 +32,16 @@ pub fn drawing(board: Board, thread: [Spot]) -> Html {
     """
 }
 
+// A scrap of thread that switches sides at a sock's edge, for a key.
+pub fn sample() -> Html {
+  """
+    <path class='above' d='M-46 30H0'/><path class='beneath' d='M0 30H56'/>
+    <path class='sock' d='M0 0V60'/>{eyelet((0, 30))}
+    """
+}
+
 // Marks where the thread goes through the wool to the other side.
-pub fn eyelet(at: (Int, Int)) -> Html { "<circle class='eyelet' cx='{at.0}' cy='{at.1}' r='8'/>" }
+fn eyelet(at: (Int, Int)) -> Html { "<circle class='eyelet' cx='{at.0}' cy='{at.1}' r='8'/>" }
 
 fn stretches(board: Board, thread: [Spot]) -> List<Stretch> {
   sides = rules.sides(board, thread)

@@ -1,0 +1,48 @@
+// These tests run the real main on a simulated machine. Seed 7 finds its first two puzzles soon.
+import server/scenarios { CommandResult, read_file, run_command }
+
+fn with_tool(scene: fn()) {
+  scenarios.run(main, autostart: false, files: [("taken", "a file")], scene)
+}
+
+fn saved(path: Str) -> Text { read_file(path) else panic("it wasn't saved") }
+
+test "a study is saved as numbered sheets, and each says how to make it again" with scenarios {
+  with_tool(() => {
+    expect run_command("out --seed 7 --trials 2") == CommandResult {
+      stdout: "study-7-trial-001: routine, 5 socks\nstudy-7-trial-002: routine, 5 socks\n",
+    }
+
+    sheet = saved("out/study-7-trial-002.svg")
+    expect sheet.contains(">TRIAL 002<") and sheet.contains(">GRADE 1 OF 4: ROUTINE<")
+    expect sheet.count(">Specimen ") >= 5
+
+    options = "--seed 7 --first 2 --trials 1 --grade routine --socks 5"
+    expect sheet.contains("To replicate: {options}<")
+    expect run_command("again {options}").exit_code == 0
+    expect saved("again/study-7-trial-002.svg") == sheet
+  })
+}
+
+test "a bad command line exits with 2" with scenarios {
+  arguments = each(
+    "",
+    "out --socks 4",
+    "out --socks 10",
+    "out --grade mild",
+    "out --trials 0",
+    "out --seed -1",
+    "out --first 999 --trials 2",
+  )
+  with_tool(() => {
+    result = run_command(arguments)
+    expect result.exit_code == 2 and result.stdout == "" and result.stderr != ""
+  })
+}
+
+test "a folder that can't be made exits with 1" with scenarios {
+  with_tool(() => {
+    result = run_command("taken --seed 7")
+    expect result.exit_code == 1 and result.stderr.starts_with("socks: \"taken\"")
+  })
+}

@@ -1,0 +1,126 @@
+// The sheet that the solver is handed.
+import markup
+import ./example
+import ./figure
+import ./grades { Grade }
+import ./lettering { Column, Face }
+import ./morale
+import ./page { margin }
+import ./pile { Bounds }
+import ./stationery { Note, right }
+import ./stitches
+import ./trial { Trial }
+
+const instructions_top = 1990
+
+pub fn svg(trial: Trial) -> Text {
+  notes = trial.cases.map(case => Note {
+    text: if case.demand is some(demand) { "{case.conduct} {demand}" } else { case.conduct },
+    aside: case.history,
+  })
+
+  page.document("One Needle, Several Socks: {trial.plan.title()}", Html.join([
+    stationery.header(
+      trial.plan,
+      "DEPARTMENT OF APPLIED DARNING",
+      "Operator: ________________________   Began: __________   Recovered: __________",
+    ),
+    stationery.specimens(trial, ""),
+    stationery.margin_notes(notes),
+    log(trial.log_entry),
+    morale_chart(trial.plan.number),
+    stationery.rule(instructions_top),
+    procedure(trial.plan.grade),
+    worked_example(),
+    stationery.footer(trial.plan),
+  ]))
+}
+
+fn log(entry: Str) -> Html {
+  var column = Column { x: margin, y: 1855, width: stationery.graph_frame.columns() }
+  column.add(:heading, "EXPERIMENTER'S LOG")
+  column.add(:remark, entry)
+  column.html()
+}
+
+// Plots morale up to this trial. It stays on the floor once the study's twelve trials are over.
+fn morale_chart(number: Int) -> Html {
+  (left, floor) = (stationery.notes_frame.left, 1965)
+  points = List.filled_by(min(number, morale.readings.size + 1), at => {
+    (left + 14 + 34 * at, floor - 8 - morale.percent(at + 1) * 4 / 5)
+  })
+
+  line = points.map(((x, y)) => "{x} {y}").join("L")
+  dots: List<Html> = points.map(((x, y)) => "<circle class='ink' cx='{x}' cy='{y}' r='6'/>")
+  label = Face.heading.line(left, 1855, "MORALE: {morale.percent(number)}%")
+  "{label}<path class='rule' d='M{left} 1870V{floor}H{right}M{line}'/>{dots}\n"
+}
+
+type Instruction = start | finish | switch | cross | count
+
+table wording(instruction: Instruction) -> Text {
+  :start  => "Pencil one thread from the needle through every square of every sock. "
+    + "Step up, down, left or right. Keep off the bare paper."
+  :finish => "End at the knot."
+  :switch => "Enter the first sock ABOVE the wool (solid). Each time you pass into a different "
+    + "sock, switch between above and BENEATH (dashed)."
+  :cross  => "Cross your own thread at every hole: straight through, once above and once beneath, "
+    + "in either order. No square but a hole is used twice."
+  :count  => "A numbered sock demands exactly that many of its squares stitched above. "
+    + "A hole counts once."
+}
+
+table symbol(instruction: Instruction) -> Html {
+  :start  => figure.needle((0, 20))
+  :finish => figure.knot((0, 0))
+  :switch => stitches.sample()
+  :cross  => figure.hole((0, 30))
+  :count  => figure.demand_badge((0, 20), 6)
+}
+
+table warning(grade: Grade) -> Str {
+  :routine   => "Watch for corners, loops and sides."
+  :awkward   => "Expect to count toward the demands."
+  :troubling => "Expect to compare two threads' sides before you know either."
+  :grave     => "Expect delicate sums, or squares whose exits agree on a side."
+}
+
+fn procedure(grade: Grade) -> Html {
+  var column = Column { x: margin, y: instructions_top + 50, width: 1020 }
+  column.add(:heading, "PROCEDURE")
+  for instruction in Instruction.all {
+    column.y += 10
+    at = page.placed(margin + 34, column.y - 8, 66)
+    column.parts.push("<g transform='{at}'>{symbol(instruction)}</g>\n")
+    column.add(:note, wording(instruction), indent: 90)
+    column.y += 8
+  }
+
+  column.y += 12
+  column.add(:note, "There is one solution. Guessing is never necessary.")
+  column.add(:note, warning(grade))
+  column.html()
+}
+
+fn worked_example() -> Html {
+  (left, top, side) = (1190, instructions_top + 68, 385)
+  socks = example.socks()
+  unsolved = figure.puzzle(socks, example.puzzle(), [])
+  solved: Html = "{unsolved}{stitches.drawing(example.puzzle(), example.thread())}"
+  var caption = Column { x: left, y: top + side + 42, width: right - left }
+  caption.add(:note, example.caption)
+  Html.join([
+    Face.heading.line(left, instructions_top + 50, "WORKED EXAMPLE"),
+    page.graph(
+      Bounds { left, top, right: left + side, bottom: top + side },
+      socks.bounds(),
+      unsolved,
+    ),
+    page.graph(
+      Bounds { left: right - side, top, right, bottom: top + side },
+      socks.bounds(),
+      solved,
+    ),
+    caption.html(),
+  ])
+}

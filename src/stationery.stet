@@ -1,0 +1,69 @@
+// The parts that a puzzle sheet and an answer sheet have in common.
+import markup
+import ./figure
+import ./grades { Grade }
+import ./lettering { Column, Face }
+import ./page { margin }
+import ./pile { Bounds }
+import ./trial { Plan, Trial }
+
+pub const right = page.width - margin
+pub const graph_frame = Bounds { left: margin, top: 320, right: 1500, bottom: 1800 }
+pub const notes_frame = Bounds { left: 1535, top: 320, right, bottom: 1800 }
+pub const footer_top = 2640
+
+pub fn header(plan: Plan, subtitle: Str, remark: Str) -> Html {
+  grade = "GRADE {plan.grade.number()} OF {Grade.all.size}: {plan.grade.title}"
+  Html.join([
+    Face.title.line(margin, 165, "ONE NEEDLE, SEVERAL SOCKS"),
+    Face.title.line_ending_at(right, 165, plan.title()),
+    rule(192),
+    Face.heading.line(margin, 238, subtitle),
+    Face.heading.line_ending_at(right, 238, grade),
+    Face.body.line(margin, 288, remark),
+  ])
+}
+
+pub fn footer(plan: Plan) -> Html {
+  "{rule(footer_top)}{Face.small.line(margin, footer_top + 32, replication(plan))}"
+}
+
+fn replication(plan: Plan) -> Text { "To replicate: {plan.options()}" }
+
+pub fn rule(y: Int) -> Html { "<path class='rule' d='M{margin} {y}H{right}'/>\n" }
+
+// The trial's socks on graph paper, with anything else that's to be drawn over them.
+pub fn specimens(trial: Trial, overlay: Html) -> Html {
+  socks = figure.puzzle(trial.puzzle.pile, trial.puzzle.board, trial.cases.map(case => case.knit))
+  page.graph(graph_frame, trial.puzzle.pile.bounds(), "{socks}{overlay}")
+}
+
+// A note on one specimen. Its aside is left out if the margin is too full.
+pub data Note { text: Text, aside: Text }
+
+const note_gap = 14
+
+pub fn margin_notes(notes: [Note]) -> Html {
+  face = Face.note
+  width = notes_frame.columns()
+  var texts = notes.map(note => note.text)
+  for at, note in notes {
+    texts[at] = "{note.text} {note.aside}"
+    if height_of(texts) > notes_frame.rows() { texts[at] = note.text }
+  }
+
+  spare = min((notes_frame.rows() - height_of(texts)) / notes.size, 2 * face.leading)
+  var column = Column { x: notes_frame.left, y: notes_frame.top + face.size, width }
+  for text in texts {
+    column.add_entry(face, text)
+    column.y += note_gap + spare
+  }
+
+  column.html()
+}
+
+pub fn height_of(texts: [Text]) -> Int {
+  texts.sum(
+    text => Face.note.wrapped(text, notes_frame.columns()).size * Face.note.leading + note_gap
+  )
+}
