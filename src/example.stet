@@ -8,22 +8,22 @@ import ./sock { Sock }
 pub fn socks() -> Pile {
   Pile {
     socks: [
-      Sock { cut: :baby, x: 2, y: 0, to_cuff: :down, to_toe: :left },
-      Sock { cut: :ankle, x: 3, y: 4, to_cuff: :up, to_toe: :right },
-      Sock { cut: :baby, x: 2, y: 3, to_cuff: :down, to_toe: :left },
+      Sock { cut: :baby, x: 0, y: 2, to_cuff: :up, to_toe: :right },
+      Sock { cut: :ankle, x: 3, y: 3, to_cuff: :up, to_toe: :right },
+      Sock { cut: :baby, x: 2, y: 5, to_cuff: :up, to_toe: :left },
     ],
-    needle: at(0, 2),
+    needle: at(2, 0),
   }
 }
 
 pub fn puzzle() -> Board {
   var squares = socks().squares()
-  squares[at(2, 3)] = :hole(2)
+  squares[at(3, 2)] = :hole(1)
   Board {
     squares,
     needle: socks().needle,
-    knot: at(0, 3),
-    demands: [Demand { sock: 0, on_top: 7 }],
+    knot: at(4, 3),
+    demands: [Demand { sock: 1, on_top: 6 }],
   }
 }
 
@@ -35,6 +35,6 @@ pub fn thread() -> List<Spot> {
 fn at(x: Int, y: Int) -> Spot { y * grid.span + x }
 
 pub const caption = """
-  Above in A, which gets its 7. Beneath through the hole in C. C is left half mended for B (above)
-  and A (beneath), so the thread returns above.
+  B gets its 6 above, hole included, and is left half mended. One rival would send the thread back
+  above, so it sees two: C (beneath), then A (above). It crosses B's hole beneath.
   """

@@ -12,6 +12,6 @@ test "the example does what its caption says" {
   }
 
   visits.dedup()
-  expect visits[1..] == [(0, :above), (2, :beneath), (1, :above), (0, :beneath), (2, :above)]
-  expect rules.stitched_on_top(puzzle(), thread(), 0) == 7
+  expect visits[1..] == [(1, :above), (2, :beneath), (0, :above), (1, :beneath)]
+  expect rules.stitched_on_top(puzzle(), thread(), 1) == 6
 }

@@ -3,10 +3,10 @@ import ./example
 test "a figure shows each sock, hole and demand, with the needle and the knot in their squares" {
   svg = figure.puzzle(example.socks(), example.puzzle(), []).xml()
   expect svg.count("class='sock'") == 3 and svg.count("class='hole'") == 1
-  expect svg.contains("class='hole' transform='translate(250 350)'")
-  expect svg.contains("class='needle' transform='translate(50 250)'")
-  expect svg.contains("class='knot' transform='translate(50 350)'")
-  expect svg.count("class='demand'") == 1 and svg.contains(">7</text>")
+  expect svg.contains("class='hole' transform='translate(350 250)'")
+  expect svg.contains("class='needle' transform='translate(250 50)'")
+  expect svg.contains("class='knot' transform='translate(450 350)'")
+  expect svg.count("class='demand'") == 1 and svg.contains(">6</text>")
 }
 
 test "a pile is scaled to fit inside its frame" {
