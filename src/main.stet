@@ -1,12 +1,13 @@
 // One Needle, Several Socks: a maker of printable thread puzzles.
 import cli
 import io
+import ./answer_sheet
 import ./grades { Grade }
 import ./pile { SockCount }
 import ./puzzle_sheet
 import ./trial { Plan, TrialNumber }
 
-// Saves a study of thread puzzles in FOLDER, as SVG sheets.
+// Saves a study of thread puzzles in FOLDER, as an SVG sheet and an answer sheet for each trial.
 data Options {
   folder: cli.File,
   seed: u64?,                // the same seed gives the same study; by default, a random one
@@ -32,6 +33,7 @@ fn save_study(options: Options) {
     prepared = trial.prepare(plan_for(options, seed, number))
     name = "study-{seed}-trial-{number.zero_pad(3)}"
     io.save("{folder}/{name}.svg", puzzle_sheet.svg(prepared))
+    io.save("{folder}/{name}-answer.svg", answer_sheet.svg(prepared))
     Console.print("{name}: {prepared.plan.grade.name}, {prepared.plan.sock_count} socks")
   }
 }

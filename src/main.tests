@@ -21,6 +21,10 @@ test "a study is saved as numbered sheets, and each says how to make it again" w
     expect sheet.contains("To replicate: {options}<")
     expect run_command("again {options}").exit_code == 0
     expect saved("again/study-7-trial-002.svg") == sheet
+
+    answer = saved("out/study-7-trial-002-answer.svg")
+    expect answer.contains(">TRIAL 002<") and answer.contains("The hardest deduction was SIDES")
+    expect saved("again/study-7-trial-002-answer.svg") == answer
   })
 }
 
