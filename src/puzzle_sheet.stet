@@ -59,7 +59,7 @@ fn morale_chart(number: Int) -> Html {
 type Instruction = start | finish | switch | cross | count
 
 table wording(instruction: Instruction) -> Text {
-  :start  => "Pencil one thread from the needle through every square of every sock. "
+  :start  => "Pencil one thread from the needle's square through every square of every sock. "
     + "Step up, down, left or right. Keep off the bare paper."
   :finish => "End at the knot."
   :switch => "Enter the first sock ABOVE the wool (solid). Each time you pass into a different "

@@ -1,0 +1,200 @@
+#!/usr/bin/env python3
+"""Runs the built program, and checks its sheets from the drawings alone.
+
+It reads each puzzle back from its SVG, solves it with a search that shares nothing with the
+program's, and compares that with the thread on the answer sheet. Give it a folder to check the
+sheets that are already there.
+"""
+import os
+import re
+import subprocess
+import sys
+import xml.etree.ElementTree as ElementTree
+from collections import namedtuple
+from pathlib import Path
+
+SVG = "{http://www.w3.org/2000/svg}"
+STEPS = [(0, -1), (1, 0), (0, 1), (-1, 0)]
+
+# `socks` maps each square to its sock's letter, and the needle's square to None.
+Puzzle = namedtuple("Puzzle", "socks holes needle knot demands")
+
+
+def numbers(text):
+    return [float(n) if "." in n else int(n) for n in re.findall(r"-?\d+(?:\.\d+)?", text)]
+
+
+def of_class(parent, name):
+    return [element for element in parent.iter() if element.get("class") == name]
+
+
+def square_at(x, y):
+    return (x // 100, y // 100)
+
+
+def read_puzzle(graph):
+    def squares_of(name):
+        return [square_at(*numbers(mark.get("transform"))) for mark in of_class(graph, name)]
+
+    [needle], [knot] = squares_of("needle"), squares_of("knot")
+    socks, demands = {needle: None}, {}
+    for specimen in of_class(graph, "specimen"):
+        [outline], [letter] = of_class(specimen, "sock"), of_class(specimen, "letter")
+        a, b, c, d, e, f = numbers(specimen[0].get("transform"))
+        cuff = numbers(outline.get("d"))[1]
+        toe = numbers(outline.get("d").split("C")[1])[4]
+        for v in range(50, cuff, 100):
+            for u in range(50, toe if v < 200 else 200, 100):
+                square = square_at(a * u + c * v + e, b * u + d * v + f)
+                assert square not in socks, "two things overlap"
+                socks[square] = letter.text
+        for label in [letter] + of_class(specimen, "demand"):
+            x, y = int(label.get("x")), int(label.get("y"))
+            around = {socks.get(square_at(x + dx, y + dy)) for dx in (-40, 40) for dy in (-40, 40)}
+            assert around == {letter.text}, "a label is off its sock"
+        for demand in of_class(specimen, "demand"):
+            demands[letter.text] = int(demand.text)
+    return Puzzle(socks, set(squares_of("hole")), needle, knot, demands)
+
+
+def read_thread(graph):
+    """Returns (square, is_above) for each pass after the needle's, in the order they join up."""
+    stretches = {}
+    for name in ("above", "beneath"):
+        for path in of_class(graph, name):
+            values = numbers(path.get("d"))
+            points = list(zip(values[::2], values[1::2]))
+            centers = [square_at(x, y) for x, y in points if x % 100 == 50 == y % 100]
+            stretches[points[0]] = ([(square, name == "above") for square in centers], points[-1])
+    [lead] = of_class(graph, "lead")
+    thread, point = [], tuple(numbers(lead.get("d"))[-2:])
+    while stretches:
+        passes, point = stretches.pop(point)
+        thread += passes
+    return thread
+
+
+def solve(puzzle):
+    """Returns every solution, by trying each link both ways and settling what that forces."""
+    def neighbors(square):
+        around = [(square[0] + dx, square[1] + dy) for dx, dy in STEPS]
+        return [other for other in around if other in puzzle.socks]
+
+    links = {s: [frozenset((s, other)) for other in neighbors(s)] for s in puzzle.socks}
+    ends = {s: 4 if s in puzzle.holes else 2 for s in puzzle.socks}
+    ends[puzzle.needle] = ends[puzzle.knot] = 1
+
+    def settle(used, waiting):
+        while waiting:
+            square = waiting.pop()
+            undecided = [link for link in links[square] if link not in used]
+            needed = ends[square] - sum(used.get(link, False) for link in links[square])
+            if not 0 <= needed <= len(undecided):
+                return False
+            if needed in (0, len(undecided)):
+                for link in undecided:
+                    used[link] = needed > 0
+                    waiting.extend(link)
+        return True
+
+    def follow(used):
+        """Returns the thread so far and its next undecided link, or None if it breaks a rule."""
+        thread, before, square, is_above = [], None, puzzle.needle, False
+        while square != puzzle.knot:
+            if square in puzzle.holes:
+                onward = [(2 * square[0] - before[0], 2 * square[1] - before[1])]
+            else:
+                onward = [n for n in neighbors(square)
+                          if n != before and used.get(frozenset((square, n)))]
+            if not onward:
+                return thread, next(link for link in links[square] if link not in used)
+            before, square = square, onward[0]
+            is_above ^= puzzle.socks[before] != puzzle.socks[square]
+            if (square, is_above) in thread:
+                return None
+            thread.append((square, is_above))
+        return thread, None
+
+    def can_meet_demands(thread):
+        for letter, demand in puzzle.demands.items():
+            sides = [is_above for square, is_above in thread if puzzle.socks[square] == letter]
+            passes = sum(1 + (s in puzzle.holes) for s in puzzle.socks if puzzle.socks[s] == letter)
+            if not sum(sides) <= demand <= sum(sides) + passes - len(sides):
+                return False
+        return True
+
+    def search(used, waiting):
+        followed = settle(used, waiting) and follow(used)
+        if not followed or not can_meet_demands(followed[0]):
+            return []
+        thread, link = followed
+        if link is None:
+            return [thread] if len(thread) == len(puzzle.socks) - 1 + len(puzzle.holes) else []
+        return [t for choice in (True, False) for t in search({**used, link: choice}, list(link))]
+
+    return search({}, list(puzzle.socks))
+
+
+def check_printing(path, page):
+    colors = set(re.findall(r"(?<!&)#\w+", path.read_text()))  # &#39; is an apostrophe.
+    assert colors == {"#000", "#fff"}, "it isn't black on white"
+    assert numbers(of_class(page, "graph")[0].get("transform"))[2] >= 1, "squares are under 10 mm"
+    frames = [[int(rect.get(key)) for key in ("x", "y", "width", "height")]
+              for rect in page.findall(SVG + "rect") if rect.get("class") == "rule"]
+    boxes = [(x, y, x + width, y + height, "a figure") for x, y, width, height in frames]
+    for text in page.findall(SVG + "text"):
+        words, size = "".join(text.itertext()), int(text.get("font-size"))
+        width = 0.61 * size * len(words)
+        left = int(text.get("x")) - (width if text.get("text-anchor") == "end" else 0)
+        y = int(text.get("y"))
+        boxes.append((left, y - 0.8 * size, left + width, y + 0.2 * size, words))
+    for at, (left, top, right, bottom, name) in enumerate(boxes):
+        assert 100 <= left and right <= 2000 and 100 <= top and bottom <= 2690, f"{name} is cut off"
+        for other in boxes[:at]:
+            is_apart = right <= other[0] or other[2] <= left or bottom <= other[1] or other[3] <= top
+            assert is_apart, f"{name} overlaps {other[4]}"
+
+
+def check_trial(answer_path):
+    sheet_path = answer_path.with_name(answer_path.name.replace("-answer", ""))
+    sheet, answer = (ElementTree.parse(path).getroot() for path in (sheet_path, answer_path))
+    check_printing(sheet_path, sheet)
+    check_printing(answer_path, answer)
+
+    [graph, example, solved_example] = of_class(sheet, "graph")
+    [solved] = of_class(answer, "graph")
+    for blank, filled in ((graph, solved), (example, solved_example)):
+        puzzle = read_puzzle(blank)
+        assert read_puzzle(filled) == puzzle, "the answer is to another puzzle"
+        assert solve(puzzle) == [read_thread(filled)], "the answer isn't the only solution"
+        for name in ("above", "beneath", "lead", "eyelet", "clearing"):
+            assert not of_class(blank, name), "the puzzle shows some thread"
+
+    puzzle = read_puzzle(graph)
+    letters = set(puzzle.socks.values()) - {None}
+    assert {puzzle.socks[hole] for hole in puzzle.holes} == letters, "a sock has no hole"
+    assert 2 <= len(puzzle.demands) < len(letters)
+
+    rows = [text.text for text in answer.findall(SVG + "text")]
+    techniques = ("EXITS", "LOOPS", "SIDES", "TALLY", "RIVALS", "SUMS", "FORKS")
+    hardest = max(rows[at + 1] for at in map(rows.index, techniques) if rows[at + 2] != "0")
+    for page in (sheet, answer):
+        assert f"GRADE {hardest} OF 4" in "".join(page.itertext()), "the grade is wrong"
+
+
+def main():
+    folder = Path(sys.argv[1] if len(sys.argv) > 1 else "study")
+    if len(sys.argv) == 1:
+        for options in (
+            "--seed 1",
+            "--seed 2 --trials 2 --grade routine --socks 9",
+            f"--seed {2**64 - 1} --first 999 --trials 1 --socks 8",
+        ):
+            subprocess.run([os.environ["PROGRAM"], folder, *options.split()], check=True)
+        assert len(list(folder.iterdir())) == 2 * 15
+    for answer_path in sorted(folder.glob("*-answer.svg")):
+        print("checking", answer_path.name, flush=True)
+        check_trial(answer_path)
+
+
+main()
