@@ -8,9 +8,11 @@ pub const width = 2100
 pub const height = 2790
 pub const margin = 120
 
-// There are no grays: anything faint is a thin black line.
+// There are no grays: anything faint is a thin black line. The sheet has its own margins, and a
+// browser's would push it onto a second page.
 const style: Html = """
   <style>
+  @page \{ margin: 0 }
   path, rect \{ fill: none; stroke: #000; stroke-linecap: round; stroke-linejoin: round }
   text \{ font-family: 'Liberation Mono', Menlo, 'DejaVu Sans Mono', 'Courier New', monospace; fill: #000 }
   .blank \{ fill: #fff; stroke: none }
