@@ -30,7 +30,7 @@ const conducts: List<Text> = [
   "has shrunk, pointedly.",
   "asks if this is about #.",
   "has read the needle's other trials.",
-  "moved 2 mm toward # overnight.",
+  "moved slightly toward # overnight.",
   "does not mind sharing. Says so hourly.",
   "clings to #. Static was ruled out.",
   "has prepared a short statement.",

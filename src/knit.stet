@@ -11,7 +11,7 @@ pub table Knit | title: Str    | outline: Str {
   starred      | "starred"     | "M0-21L5-7 20-7 8 3 12 17 0 9-12 17-8 3-20-7-5-7Z"
   hearts       | "with hearts" | "M0 17C-30-4-12-26 0-9C12-26 30-4 0 17Z"
   nordic       | "Nordic"      | "M-16-16L16 16M16-16L-16 16M-17-9H-9V-17M17-9H9V-17M-17 9H-9V17M17 9H9V17"
-  cabled       | "cabled"      | "M0 0C-20-10-10-23 0-23C10-23 20-10 0 0C-20 10-10 23 0 23C10 23 20 10 0 0"
+  wavy         | "wavy"        | "M-21-7q7-12 14 0t14 0t14 0M-21 7q7-12 14 0t14 0t14 0"
   fishy        | "with fish"   | "M-21 0Q-4-20 21 9V-9Q-4 20-21 0Z"
   lunar        | "with moons"  | "M8-17A18 18 0 1 0 16 10A16 16 0 0 1 8-17Z"
   electric     | "electric"    | "M7-23L-13 4H-1L-7 23 13-4H1Z"

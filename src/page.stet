@@ -18,9 +18,9 @@ const style: Html = """
   .blank \{ fill: #fff; stroke: none }
   .ink, .badge \{ fill: #000; stroke: none }
   .rule \{ stroke-width: 3 }
-  .fine \{ stroke-width: 0.35 }
-  .coarse \{ stroke-width: 0.9 }
-  .squares \{ stroke-width: 1.1 }
+  .fine \{ stroke-width: 0.5 }
+  .coarse \{ stroke-width: 1.1 }
+  .squares \{ stroke-width: 1.4 }
   .sock \{ stroke-width: 4.5 }
   .ribs \{ stroke-width: 1.5 }
   .hatching \{ stroke-width: 17; stroke-dasharray: 1.5 6; stroke-linecap: butt }
@@ -28,9 +28,9 @@ const style: Html = """
   .hole \{ fill: #fff; stroke-width: 3.5 }
   .bow \{ stroke-width: 4.5 }
   .above \{ stroke-width: 11 }
-  .beneath \{ stroke-width: 7; stroke-dasharray: 14 10; stroke-linecap: butt }
+  .beneath \{ stroke-width: 7; stroke-dasharray: 11 8; stroke-linecap: butt }
   .lead \{ stroke-width: 5 }
-  .clearing \{ stroke: #fff; stroke-width: 25; stroke-linecap: butt }
+  .clearing \{ stroke: #fff; stroke-width: 19; stroke-linecap: butt }
   .eyelet \{ fill: #fff; stroke: #000; stroke-width: 4 }
   .tag \{ fill: #fff; stroke-width: 2 }
   .letter, .demand \{ font-size: 38px; font-weight: bold; text-anchor: middle }

@@ -81,7 +81,7 @@ table symbol(instruction: Instruction) -> Html {
 table warning(grade: Grade) -> Str {
   :routine   => "Watch for corners, loops and sides."
   :awkward   => "Expect to count toward the demands."
-  :troubling => "Expect to compare two threads' sides before you know either."
+  :troubling => "Expect to compare two squares' sides before you know either."
   :grave     => "Expect delicate sums, or squares whose exits agree on a side."
 }
 
