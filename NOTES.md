@@ -16,3 +16,13 @@
 5. Every sock has a hole, and is left half mended while the needle attends to a rival.
 6. The sheet shows the puzzle that was checked, and doesn't give its answer away.
 7. Everything is black on white and fits the page, with squares big enough for a pencil.
+
+## Other rules that a user would notice
+- Every sheet has at least two socks with a demand, and at least one without. Beyond two, a demand
+  stays only if the puzzle needs it to be solved at its grade. A routine puzzle's two are just a check.
+- A puzzle needs its grade's deductions at least three times. For routine, that means sides.
+- No two socks on a sheet share a pattern, a complaint or a history. A rival that a note names is a
+  sock that it touches. A crowded margin leaves out some histories, but never a demand.
+- Morale depends only on the trial's number. It reaches 0% at trial 13, and stays there.
+- A sheet's footer has the options that make it again. Files are named by seed and trial number, so a
+  run with the same two replaces them, even at another grade.
