@@ -19,8 +19,9 @@
 
 ## Other rules that a user would notice
 - Every sheet has at least two socks with a demand, and at least one without. Beyond two, a demand
-  stays only if the puzzle needs it to be solved at its grade. A routine puzzle's two are just a check.
-- A puzzle needs its grade's deductions at least three times. For routine, that means sides.
+  is dropped if the puzzle still earns its grade without it. A routine puzzle's two are just a check.
+- A puzzle earns its grade only if the solver, taking the easiest step first, turns to that grade's
+  deductions at least three times. For routine, that means sides. A person may find a shorter way.
 - No two socks on a sheet share a pattern, a complaint or a history. A rival that a note names is a
   sock that it touches. A crowded margin leaves out some histories, but never a demand.
 - Morale depends only on the trial's number. It reaches 0% at trial 13, and stays there.
