@@ -37,7 +37,7 @@ and counts its uses.
 | 1 `routine` | counting a square's **exits**, avoiding **loops**, and respecting known **sides** |
 | 2 `awkward` | a **tally** of squares toward a sock's demand |
 | 3 `troubling` | **rivals**: squares known to be on the same side, or opposite sides, but not which |
-| 4 `grave` | **sums** that can meet a demand in only one way, and **forks** whose exits agree on a side |
+| 4 `grave` | **sums** that can meet a demand in only one way, and **forks** whose exits agree on a side, even if that's only the same as another square's, or the opposite |
 
 ## How sure it is
 

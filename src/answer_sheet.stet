@@ -37,20 +37,22 @@ fn key() -> Html {
   "{sample}{Face.body.line(margin + 130, 1863, caption)}"
 }
 
+// test/methods.py solves the puzzles by these words, so they have to say all that the solver does.
 table explanation(technique: Technique) -> Text {
   :exits  => "A square has two ends of thread, a hole four, the needle and the knot one. "
     + "With just enough exits, use them all; with enough thread, close the rest."
-  :loops  => "No step may close a loop, or reach the knot while squares are left."
-  :sides  => "Sides spread from the needle, along thread and across holes. "
+  :loops  => "No step may close a loop, or join the needle's thread to the knot's with squares left."
+  :sides  => "Sides spread from the needle or any known square, along thread and across holes. "
     + "No step may join two squares whose known sides it would contradict."
-  :tally  => "A run of squares that would overshoot its sock's demand is beneath. "
-    + "One that the demand cannot do without is above."
+  :tally  => "Count a sock's holes first, as one each. A square or run of squares that would "
+    + "overshoot its demand is beneath. One that the demand cannot do without is above."
   :rivals => "Thread and holes can show that two squares are on the same side, or opposite "
     + "sides, before either is known. No step may contradict that."
   :sums   => "Squares whose sides depend on each other turn over together. "
     + "If only one way up lets the sock's total come out, that is the way."
   :forks  => "If a square cannot avoid the exits that would put it on one side, it is on that side, "
-    + "whichever of them the thread takes."
+    + "whichever of them the thread takes. The side need not be known: it may be only the same as "
+    + "another square's, or the opposite. RIVALS and SUMS can then use that."
 }
 
 // Where the table's columns begin, from the margin.
@@ -70,7 +72,7 @@ fn method(puzzle: Puzzle) -> Html {
     cells = [technique.name.upper_ascii(), "{technique.grade.number()}", "{uses}"]
     column.parts.push(row(:note, column.y, cells))
     column.add(:note, explanation(technique), indent: tab_stops[3])
-    column.y += 14
+    column.y += 11
   }
 
   column.y += 20

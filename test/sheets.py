@@ -2,8 +2,8 @@
 """Runs the built program, and checks its sheets from the drawings alone.
 
 It reads each puzzle back from its SVG, solves it with a search that shares nothing with the
-program's, and compares that with the thread on the answer sheet. Give it a folder to check the
-sheets that are already there.
+program's, and compares that with the thread on the answer sheet. It solves it again by the printed
+methods, to check the grade. Give it a folder to check the sheets that are already there.
 """
 import os
 import re
@@ -13,8 +13,11 @@ import xml.etree.ElementTree as ElementTree
 from collections import namedtuple
 from pathlib import Path
 
+import methods
+
 SVG = "{http://www.w3.org/2000/svg}"
 STEPS = [(0, -1), (1, 0), (0, 1), (-1, 0)]
+GRADE_TITLES = {1: "ROUTINE", 2: "AWKWARD", 3: "TROUBLING", 4: "GRAVE"}
 
 # `socks` maps each square to its sock's letter, and the needle's square to None.
 Puzzle = namedtuple("Puzzle", "socks holes needle knot demands")
@@ -26,6 +29,10 @@ def numbers(text):
 
 def of_class(parent, name):
     return [element for element in parent.iter() if element.get("class") == name]
+
+
+def words_of(page):
+    return " ".join("".join(text.itertext()) for text in page.findall(SVG + "text"))
 
 
 def square_at(x, y):
@@ -142,6 +149,10 @@ def check_printing(path, page):
     frames = [[int(rect.get(key)) for key in ("x", "y", "width", "height")]
               for rect in page.findall(SVG + "rect") if rect.get("class") == "rule"]
     boxes = [(x, y, x + width, y + height, "a figure") for x, y, width, height in frames]
+    for rule in page.findall(SVG + "path"):
+        if found := re.fullmatch(r"M(\d+) (\d+)H(\d+)", rule.get("d")):
+            left, y, right = map(int, found.groups())
+            boxes.append((left, y - 2, right, y + 2, "a rule"))
     for text in page.findall(SVG + "text"):
         words, size = "".join(text.itertext()), int(text.get("font-size"))
         width = 0.61 * size * len(words)
@@ -153,6 +164,25 @@ def check_printing(path, page):
         for other in boxes[:at]:
             is_apart = right <= other[0] or other[2] <= left or bottom <= other[1] or other[3] <= top
             assert is_apart, f"{name} overlaps {other[4]}"
+
+
+def check_methods(puzzle, thread, sheet, answer):
+    steps, hardest, places = methods.work_out(puzzle)
+    squares = [puzzle.needle] + [square for square, _ in thread]
+    assert steps == set(map(frozenset, zip(squares, squares[1:]))), "the methods find another thread"
+    for page in (sheet, answer):
+        title = GRADE_TITLES[hardest.grade]
+        assert f"GRADE {hardest.grade} OF 4: {title}" in words_of(page), "the grade is wrong"
+
+    table = " ".join(rf"{method.name} {method.grade} (\d+) {re.escape(method.wording)}"
+                     for method in methods.METHODS)
+    found = re.search(rf"USES METHOD {table} CONCLUSION The hardest deduction was (\w+), "
+                      r"first made at (?:Specimen (\w)|the needle)\.", words_of(answer))
+    assert found, "the sheet's methods aren't the ones in methods.py"
+    *uses, name, place = found.groups()
+    used = [method for method, count in zip(methods.METHODS, uses) if count != "0"]
+    assert used[-1] == hardest, "the table of uses is wrong"
+    assert name == hardest.name and place in places, "the conclusion is wrong"
 
 
 def check_trial(answer_path):
@@ -175,18 +205,14 @@ def check_trial(answer_path):
     assert {puzzle.socks[hole] for hole in puzzle.holes} == letters, "a sock has no hole"
     assert 2 <= len(puzzle.demands) < len(letters)
 
-    rows = [text.text for text in answer.findall(SVG + "text")]
-    techniques = ("EXITS", "LOOPS", "SIDES", "TALLY", "RIVALS", "SUMS", "FORKS")
-    hardest = max(rows[at + 1] for at in map(rows.index, techniques) if rows[at + 2] != "0")
-    for page in (sheet, answer):
-        assert f"GRADE {hardest} OF 4" in "".join(page.itertext()), "the grade is wrong"
+    check_methods(puzzle, read_thread(solved), sheet, answer)
 
 
 def main():
     folder = Path(sys.argv[1] if len(sys.argv) > 1 else "study")
     if len(sys.argv) == 1:
         for options in (
-            "--seed 1",
+            "--seed 1",  # Trial 11 needs FORKS to tie two squares whose sides are both unknown.
             "--seed 2 --trials 2 --grade routine --socks 9",
             f"--seed {2**64 - 1} --first 999 --trials 1 --socks 8",
         ):
