@@ -23,6 +23,20 @@ test "the socks are all odd, and only those with a demand state one" (seed: Int)
   }
 }
 
+test "no two socks have the same complaint" (seed: Int) {
+  var rng = random.new(seed)
+  notes = cases(board_of("*abcdefghi", (9, 0)), 9, edit rng)
+  for complaint in conducts {
+    versions = List.filled_by(9, rival => complaint.replace("#", figure.letter(u8(rival))))
+    expect notes.count(note => versions.any(version => note.conduct.ends_with(version))) <= 1
+  }
+}
+
+// Each is drawn without replacement, which is only enough if no list has an entry twice.
+expect Set.of(conducts).size == conducts.size and Set.of(histories).size == histories.size
+expect Set.of(Knit.all.map(knit => "{knit.title}")).size == Knit.all.size
+expect Set.of(Knit.all.map(knit => "{knit.outline}")).size == Knit.all.size
+
 test "nine of the longest note would still fit the margin" {
   note = conduct(2, each(Knit.all), conducts[each(0..conducts.size)], 0) + " Demands 14 on top."
   expect stationery.height_of(List.filled(9, note)) <= stationery.notes_frame.rows()

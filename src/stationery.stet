@@ -46,12 +46,7 @@ const note_gap = 14
 pub fn margin_notes(notes: [Note]) -> Html {
   face = Face.note
   width = notes_frame.columns()
-  var texts = notes.map(note => note.text)
-  for at, note in notes {
-    texts[at] = "{note.text} {note.aside}"
-    if height_of(texts) > notes_frame.rows() { texts[at] = note.text }
-  }
-
+  texts = with_asides_that_fit(notes)
   spare = min((notes_frame.rows() - height_of(texts)) / notes.size, 2 * face.leading)
   var column = Column { x: notes_frame.left, y: notes_frame.top + face.size, width }
   for text in texts {
@@ -60,6 +55,20 @@ pub fn margin_notes(notes: [Note]) -> Html {
   }
 
   column.html()
+}
+
+fn with_asides_that_fit(notes: [Note]) -> List<Text> {
+  // However full the margin is, every note keeps all of its text, which has any demand in it.
+  claim result.size == notes.size
+  claim every at, note in notes { result[at].starts_with(note.text) }
+
+  var texts = notes.map(note => note.text)
+  for at, note in notes {
+    texts[at] = "{note.text} {note.aside}"
+    if height_of(texts) > notes_frame.rows() { texts[at] = note.text }
+  }
+
+  texts
 }
 
 pub fn height_of(texts: [Text]) -> Int {

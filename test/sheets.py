@@ -3,7 +3,8 @@
 
 It reads each puzzle back from its SVG, solves it with a search that shares nothing with the
 program's, and compares that with the thread on the answer sheet. It solves it again by the printed
-methods, to check the grade. Give it a folder to check the sheets that are already there.
+methods, to check the grade, and compares the margins with the drawings. Give it a folder to check
+the sheets that are already there.
 """
 import os
 import re
@@ -13,6 +14,7 @@ import xml.etree.ElementTree as ElementTree
 from collections import namedtuple
 from pathlib import Path
 
+import margins
 import methods
 
 SVG = "{http://www.w3.org/2000/svg}"
@@ -33,6 +35,11 @@ def of_class(parent, name):
 
 def words_of(page):
     return " ".join("".join(text.itertext()) for text in page.findall(SVG + "text"))
+
+
+def margin_of(page):
+    lines = [text for text in page.findall(SVG + "text") if text.find(SVG + "tspan") is not None]
+    return " ".join("".join(line.itertext()) for line in lines)
 
 
 def square_at(x, y):
@@ -79,6 +86,19 @@ def read_thread(graph):
         passes, point = stretches.pop(point)
         thread += passes
     return thread
+
+
+# The rules that `solve` follows. If the sheet's wording changes, see whether it still does.
+PROCEDURE = (
+    "PROCEDURE Pencil one thread from the needle's square through every square of every sock. "
+    "Step up, down, left or right. Keep off the bare paper. End at the knot. "
+    "Enter the first sock ABOVE the wool (solid). Each time you pass into a different sock, "
+    "switch between above and BENEATH (dashed). "
+    "Cross your own thread at every hole: straight through, once above and once beneath, "
+    "in either order. No square but a hole is used twice. "
+    "A numbered sock demands exactly that many of its squares stitched above. A hole counts once. "
+    "There is one solution."
+)
 
 
 def solve(puzzle):
@@ -166,6 +186,14 @@ def check_printing(path, page):
             assert is_apart, f"{name} overlaps {other[4]}"
 
 
+def check_patterns(graph, puzzle):
+    worn = {(puzzle.socks[square_at(*numbers(mark.get("transform")))], motif.get("d"))
+            for mark in graph.findall(SVG + "g") for motif in of_class(mark, "motif")}
+    letters, motifs = zip(*worn)
+    assert sorted(letters) == sorted(set(puzzle.socks.values()) - {None}), "a sock has no one pattern"
+    assert len(set(motifs)) == len(motifs), "two socks share a pattern"
+
+
 def check_methods(puzzle, thread, sheet, answer):
     steps, hardest, places = methods.work_out(puzzle)
     squares = [puzzle.needle] + [square for square, _ in thread]
@@ -205,7 +233,13 @@ def check_trial(answer_path):
     assert {puzzle.socks[hole] for hole in puzzle.holes} == letters, "a sock has no hole"
     assert 2 <= len(puzzle.demands) < len(letters)
 
-    check_methods(puzzle, read_thread(solved), sheet, answer)
+    assert PROCEDURE in words_of(sheet), "the sheet's rules aren't the ones that `solve` follows"
+    check_patterns(graph, puzzle)
+
+    thread = read_thread(solved)
+    check_methods(puzzle, thread, sheet, answer)
+    margins.check_cases(margin_of(sheet), puzzle)
+    margins.check_findings(margin_of(answer), puzzle, thread)
 
 
 def main():
