@@ -1,4 +1,5 @@
 import ./diagrams { board_of, thread_of }
+import ./reasoner { Reasoner }
 import ./rules
 import ./search
 import ./small_boards { solvable_board }
@@ -65,4 +66,41 @@ test "a board with no solution doesn't trap the solver in a loop" {
   if knot == (3, 1) { return }
   pencil = solve(puzzle, :grave).pencil
   expect pencil.thread().size <= pencil.passes.size
+}
+
+// Solves a board beside the model. Before each step, every technique has to make just one of the
+// model's conclusions, or nothing if the model has none. Returns the techniques that were taken.
+fn solve_beside_model(puzzle: Board) -> List<Technique> {
+  var pencil = Pencil(puzzle), model = Reasoner(puzzle), taken = List<Technique>()
+  loop {
+    var outcomes = List<(Technique, Pencil, Reasoner)>()
+    for technique in Technique.all {
+      var tried = copy pencil
+      conclusions = model.conclusions(technique)
+      expect (apply(technique, edit tried, puzzle) is none) == conclusions.is_empty()
+      if conclusions.is_empty() { continue }
+
+      made = conclusions.first_where(each => model.after(each).knows_the_same_as(tried))
+        else panic("{technique} concluded something that the model didn't")
+      outcomes.push((technique, tried, model.after(made)))
+    }
+
+    (easiest, next_pencil, next_model) = outcomes.first() else return taken
+    taken.push(easiest)
+    (pencil, model) = (next_pencil, next_model)
+  }
+}
+
+// A sound change could still shift the grades, by giving one technique some of another's work.
+test "each technique does all that it's said to, and no more, and the easiest is taken first" {
+  set_time_limit(120s)
+  var taken = List<Technique>()
+  for seed in 0..600 {
+    puzzle = solvable_board(seed, 6 + seed % 3)
+    techniques = solve_beside_model(puzzle)
+    expect solve(puzzle, :grave).steps.map(step => step.technique) == techniques
+    taken.append(techniques)
+  }
+
+  for technique in Technique.all { expect taken.count(each => each == technique) >= 20 }
 }
