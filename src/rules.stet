@@ -3,6 +3,7 @@
 // it's written to be read and not to be quick.
 import ./board { Board, SockId }
 import ./grid { Spot }
+import ./solution
 
 pub type Side = above | beneath
 
@@ -18,6 +19,8 @@ pub fn sides(board: Board, thread: [Spot]) -> List<Side> {
   claim every at in 1..thread.size {
     (result[at] != result[at - 1]) == are_in_different_socks(board, thread[at - 1], thread[at])
   }
+
+  claim every at in 0..thread.size { result[at] == solution.side_at(board, thread, at) }
 
   var found = List<Side>()
   for at, spot in thread {
@@ -38,8 +41,12 @@ pub fn are_in_different_socks(board: Board, a: Spot, b: Spot) -> Bool {
 }
 
 pub fn stitched_on_top(board: Board, thread: [Spot], sock: SockId) -> Int {
+  claim result == solution.on_top(board, thread, sock, thread.size)
+
   var count = 0
   for at, side in sides(board, thread) {
+    invariant count == solution.on_top(board, thread, sock, at)
+
     if side is :above and board.squares[thread[at]].sock() == sock { count += 1 }
   }
 
@@ -47,6 +54,8 @@ pub fn stitched_on_top(board: Board, thread: [Spot], sock: SockId) -> Int {
 }
 
 pub fn is_solution(board: Board, thread: [Spot]) -> Bool {
+  claim result == solution.solves(board, thread)
+
   runs_from_needle_to_knot(board, thread)
     and fills_every_square(board, thread)
     and goes_straight_through_holes(board, thread)
@@ -55,12 +64,16 @@ pub fn is_solution(board: Board, thread: [Spot]) -> Bool {
 }
 
 fn runs_from_needle_to_knot(board: Board, thread: [Spot]) -> Bool {
+  claim result == solution.runs_from_needle_to_knot(board, thread)
+
   thread.first() == board.needle
     and thread.last() == board.knot
     and every at in 1..thread.size { grid.are_adjacent(thread[at - 1], thread[at]) }
 }
 
 fn fills_every_square(board: Board, thread: [Spot]) -> Bool {
+  claim result == solution.fills_every_square(board, thread)
+
   every spot in 0..grid.area {
     thread.count(each => each == spot) == board.squares[spot].passes()
   }
@@ -68,6 +81,8 @@ fn fills_every_square(board: Board, thread: [Spot]) -> Bool {
 
 // Two passes that turned in a hole would only touch there, and not cross.
 fn goes_straight_through_holes(board: Board, thread: [Spot]) -> Bool {
+  claim result == solution.goes_straight_through_holes(board, thread)
+
   every at in 0..thread.size {
     board.squares[thread[at]] is not :hole(_)
       or (0 < at < thread.size - 1 and thread[at] - thread[at - 1] == thread[at + 1] - thread[at])
@@ -75,6 +90,8 @@ fn goes_straight_through_holes(board: Board, thread: [Spot]) -> Bool {
 }
 
 fn crosses_above_and_beneath(board: Board, thread: [Spot]) -> Bool {
+  claim result == solution.crosses_above_and_beneath(board, thread)
+
   side = sides(board, thread)
   every second in 0..thread.size {
     every first in 0..second {
@@ -84,6 +101,8 @@ fn crosses_above_and_beneath(board: Board, thread: [Spot]) -> Bool {
 }
 
 fn meets_every_demand(board: Board, thread: [Spot]) -> Bool {
+  claim result == solution.meets_every_demand(board, thread)
+
   board.demands.all(demand => stitched_on_top(board, thread, demand.sock) == demand.on_top)
 }
 
