@@ -39,6 +39,15 @@ pub fn are_adjacent(a: Spot, b: Spot) -> Bool {
   (column(a) - column(b)).abs() + (row(a) - row(b)).abs() == 1
 }
 
+// The direction from a square to one that's adjacent.
+pub spec fn heading(from: Spot, to: Spot) -> Direction {
+  claim if are_adjacent(from, to) { neighbor(from, result) == to }
+
+  if to == from - span { return :up }
+  if to == from + span { return :down }
+  if to > from { :right } else { :left }
+}
+
 // The end of one row doesn't touch the start of the next.
 expect neighbor(span - 1, :right) is none and not are_adjacent(span - 1, span)
 expect neighbor(0, :down) == span

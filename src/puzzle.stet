@@ -6,6 +6,7 @@ import ./grid { Spot }
 import ./pile { Pile }
 import ./rules
 import ./search
+import ./solution
 
 pub type Puzzle {
   pub readonly pile: Pile,
@@ -16,6 +17,8 @@ pub type Puzzle {
 }
   claim rules.is_solution(@board, @thread)
   claim search.solutions(@board, 2) == [@thread]
+  // No other thread solves it.
+  claim every other: List<Spot> { solution.solves(@board, other) == (other == @thread) }
   claim is_solved_at(@board, @grade)
   claim Grade.all.all(easier => Int(easier) >= Int(@grade) or not is_solved_at(@board, easier))
   claim is_worn_from(@board, @pile)

@@ -4,6 +4,8 @@ import ./board { Board, SockId }
 import ./grid { Spot }
 import ./rules { Side }
 
+part proofs/solution
+
 pub spec fn solves(board: Board, thread: [Spot]) -> Bool {
   runs_from_needle_to_knot(board, thread)
     and fills_every_square(board, thread)
@@ -61,8 +63,7 @@ pub spec fn side_at(board: Board, thread: [Spot], at: Int) -> Side {
 
 // How many of the thread's first `count` passes are above this sock.
 pub spec fn on_top(board: Board, thread: [Spot], sock: SockId, count: Int) -> Int {
-  if not (0 < count <= thread.size) { return 0 }
-  on_top(board, thread, sock, count - 1) + Int(is_on_top(board, thread, sock, count - 1))
+  range_list(0, count).count(at => is_on_top(board, thread, sock, at))
 }
 
 pub spec fn is_on_top(board: Board, thread: [Spot], sock: SockId, at: Int) -> Bool {
