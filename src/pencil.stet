@@ -1,9 +1,12 @@
 // What a person has worked out so far: where the thread goes, where it can't, and what follows
 // about its sides.
 import ./board { Board, SockId }
+import ./course { Course }
 import ./grid { Direction, Spot }
 import ./rules { Side }
 import ./ties { Ties }
+
+part proofs/pencil
 
 pub type PassId = Size
 pub type LinkId = Size
@@ -38,6 +41,16 @@ pub type Pencil {
   needle: PassId,
   // Passes whose links have changed since `next_changed` last returned them.
   changed: List<PassId>,
+}
+
+// Everything that's been marked or worked out is true of this course.
+pub spec fn Pencil.fits(self, course: Course) -> Bool {
+  course.is_valid()
+    and @has_layout_of(course)
+    and @marks_fit(course)
+    and (every pass in @passes { @counts_fit(course, pass) })
+    and @sides_fit(course)
+    and @pieces_fit(course)
 }
 
 pub fn Pencil.new(board: Board) -> Pencil {
@@ -92,6 +105,15 @@ fn Pencil.add_link(edit self, from: PassId, direction: Direction, to: PassId) {
 }
 
 pub fn Pencil.draw(edit self, id: LinkId) {
+  claim @links == (old @links).with_item_at(id, Link { ..(old @links)[id], mark: :thread })
+  claim every course: Course {
+    if (old self).fits(course) and course.uses(id) { @fits(course) }
+  } by {
+    marking_fits(old self, self, course, id, :thread)
+    drawing_keeps_pieces(old self, self, course, id)
+    prove course.is_step(step_of(course, id))
+  }
+
   link = @links[id]
   @decide(id, :thread)
   @passes[link.from].needed -= 1
@@ -103,17 +125,43 @@ pub fn Pencil.draw(edit self, id: LinkId) {
 }
 
 pub fn Pencil.set_side(edit self, pass: PassId, side: Side) {
+  claim every course: Course {
+    if (old self).fits(course) and course.is_above.get(pass) == (side is :above) { @fits(course) }
+  }
+
   @sides.tie(pass, @needle, opposite: side is :above)
 }
 
 pub fn Pencil.tie_sides(edit self, a: PassId, b: PassId, opposite: Bool) {
+  claim every course: Course {
+    if (old self).fits(course) and (course.is_above.get(a) != course.is_above.get(b)) == opposite {
+      @fits(course)
+    }
+  }
+
   @sides.tie(a, b, opposite)
 }
 
-pub fn Pencil.rule_out(edit self, id: LinkId) { @decide(id, :ruled_out) }
+pub fn Pencil.rule_out(edit self, id: LinkId) {
+  claim @links == (old @links).with_item_at(id, Link { ..(old @links)[id], mark: :ruled_out })
+  claim every course: Course {
+    if (old self).fits(course) and not course.uses(id) { @fits(course) }
+  }
+
+  @decide(id, :ruled_out)
+  proof ruling_out_fits(old self, self, id)
+}
 
 fn Pencil.decide(edit self, id: LinkId, mark: Mark) {
   require @links[id].mark is :open
+  claim is_marked(old self, self, id, mark, 0) or mark is :open
+  claim identical(self, Pencil {
+    ..old self,
+    passes: @passes,
+    links: @links,
+    open_links: @open_links,
+    changed: @changed,
+  })
 
   @links[id].mark = mark
   @open_links -= 1
@@ -123,20 +171,42 @@ fn Pencil.decide(edit self, id: LinkId, mark: Mark) {
   }
 }
 
-pub fn Pencil.next_changed(edit self) -> PassId? { @changed.pop() }
+pub fn Pencil.next_changed(edit self) -> PassId? {
+  claim every course: Course {
+    if (old self).fits(course) { @fits(course) }
+  }
+
+  @changed.pop()
+}
 
 pub fn Pencil.is_finished(self) -> Bool { @open_links == 0 }
 
 pub fn Pencil.would_close_loop(self, link: Link) -> Bool {
+  claim every course: Course, id: LinkId {
+    if result and @fits(course) and @is_open(id) and @links[id] == link { not course.uses(id) }
+  } by {
+    if course.uses(id) { loop_is_unused(self, course, id) }
+  }
+
   @links_to_draw > 1 and @pieces.are_tied(link.from, link.to)
 }
 
 // Whether the sides at this link's ends are tied in a way that drawing it would contradict.
 pub fn Pencil.would_clash(self, link: Link) -> Bool {
+  claim every course: Course, id: LinkId {
+    if result and @fits(course) and @links.get(id) == link { not course.uses(id) }
+  } by {
+    if course.uses(id) { prove course.is_step(step_of(course, id)) }
+  }
+
   @sides.are_opposite(link.from, link.to) == not link.is_seam
 }
 
 pub fn Pencil.side(self, pass: PassId) -> Side? {
+  claim every course: Course {
+    if @fits(course) and result is some(side) { course.is_above.get(pass) == (side is :above) }
+  }
+
   if try @sides.are_opposite(pass, @needle) { :above } else { :beneath }
 }
 
