@@ -1,8 +1,11 @@
 // The deductions that come from a sock's demand. Each settles one square's side, and returns where.
 import ./board { Demand }
+import ./course { Course }
 import ./grid { Spot }
 import ./pencil { PassId, Pencil }
 import ./ties { Ties }
+
+part proofs/counting
 
 // Squares of one sock whose sides aren't known, but will all be settled together. The counts are
 // how many of them go on top if `first` is above, and if it's beneath.
@@ -12,8 +15,24 @@ data Group { first: PassId, if_above: Int = 0, if_beneath: Int = 0 }
 data Shortfall { wanted: Int, groups: List<Group> }
 
 fn shortfall(pencil: Pencil, demand: Demand, grouped_by: Ties) -> Shortfall {
+  claim every group in result.groups { group.is_counted(pencil, grouped_by) }
+  claim every course: Course {
+    if pencil.fits(course) and course.meets([demand]) and grouped_by.hold_for(course.is_above) {
+      result.wanted == total_on_top(result.groups, course.is_above)
+    }
+  }
+
   var wanted = demand.on_top, hole_passes = 0, groups = List<Group>()
   for id, pass in pencil.passes {
+    invariant every group in groups { group.is_counted(pencil, grouped_by) }
+    invariant every course: Course {
+      if pencil.fits(course) and grouped_by.hold_for(course.is_above) {
+        hole_passes == course.hole_passes(demand.sock, id)
+          and demand.on_top - wanted + total_on_top(groups, course.is_above)
+            == course.plain_on_top(demand.sock, id)
+      }
+    }
+
     if pass.sock != demand.sock { continue }
     if pass.is_hole {
       hole_passes += 1
@@ -36,10 +55,15 @@ fn shortfall(pencil: Pencil, demand: Demand, grouped_by: Ties) -> Shortfall {
 
 // A stretch that would overshoot the demand is beneath, and one that it can't do without is above.
 pub fn tally(edit pencil: Pencil, demands: [Demand]) -> Spot? {
+  claim every course: Course {
+    if (old pencil).fits(course) and course.meets(demands) { pencil.fits(course) }
+  }
+
   for demand in demands {
     left = shortfall(pencil, demand, pencil.stretches)
     spare = left.groups.sum(stretch => stretch.if_above) - left.wanted
     stretch = left.groups.first_where(each => each.if_above > min(left.wanted, spare)) else continue
+    proof share_is_bounded(left.groups, stretch)
     pencil.set_side(stretch.first, if stretch.if_above > left.wanted { :beneath } else { :above })
     return pencil.passes[stretch.first].spot
   }
@@ -49,6 +73,10 @@ pub fn tally(edit pencil: Pencil, demands: [Demand]) -> Spot? {
 
 // A group lies one way if no choice of sides for the others would otherwise add up to the demand.
 pub fn sums(edit pencil: Pencil, demands: [Demand]) -> Spot? {
+  claim every course: Course {
+    if (old pencil).fits(course) and course.meets(demands) { pencil.fits(course) }
+  }
+
   for demand in demands {
     left = shortfall(pencil, demand, pencil.sides)
     for at, group in left.groups {
@@ -67,12 +95,31 @@ pub fn sums(edit pencil: Pencil, demands: [Demand]) -> Spot? {
 // A set of small totals, with one bit for each. A sock has far fewer than 64 squares.
 type Totals { bits: u64 }
 
-fn Totals.has(self, total: Int) -> Bool { 0 <= total < 64 and ((@bits >> total) & 1) == 1 }
+fn Totals.has(self, total: Int) -> Bool {
+  claim result == @includes(total)
+
+  0 <= total < 64 and ((@bits >> total) & 1) == 1
+}
 
 // Returns every total that the groups can put on top, leaving out the one at `skipped`.
 fn totals_without(groups: [Group], skipped: Int) -> Totals {
+  claim every is_above: List<Bool> {
+    if 0 <= skipped < groups.size {
+      result.includes(total_on_top(groups, is_above) - groups[skipped].on_top(is_above))
+    }
+  }
+
   var bits: u64 = 1
   for at, group in groups {
+    invariant every is_above: List<Bool> {
+      left_out = if 0 <= skipped < at { groups[skipped].on_top(is_above) } else { 0 }
+      Totals { bits }.includes(total_on_top(groups[..at], is_above) - left_out)
+    }
+
+    if at != skipped {
+      proof shifts_totals(bits, group.if_above, group.if_beneath)
+    }
+
     if at != skipped { bits = (bits << group.if_above) | (bits << group.if_beneath) }
   }
 

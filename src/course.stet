@@ -1,5 +1,6 @@
 // A solution as a pencil sees it, in passes and links. It's only for proofs: a deduction is sound
 // if a pencil that fits a course before it still does afterward.
+import ./board { Demand, SockId }
 import ./pencil { Link, LinkId, Pass }
 
 pub spec data Course {
@@ -68,4 +69,24 @@ pub spec fn Course.between(self, first: Int, second: Int) -> [Bool] {
 
 pub spec fn Course.lists(self, pass: Int, link: Int) -> Bool {
   0 <= pass < @passes.size and has_exit(@passes[pass], link)
+}
+
+pub spec fn Course.meets(self, demands: [Demand]) -> Bool {
+  every demand in demands {
+    demand.on_top
+      == @plain_on_top(demand.sock, @passes.size) + @hole_passes(demand.sock, @passes.size) / 2
+  }
+}
+
+// These two count among the first `count` passes.
+pub spec fn Course.plain_on_top(self, sock: SockId, count: Int) -> Int {
+  range_list(0, count).count(id => @is_in(id, sock, false) and @is_above.get(id) == true)
+}
+
+pub spec fn Course.hole_passes(self, sock: SockId, count: Int) -> Int {
+  range_list(0, count).count(id => @is_in(id, sock, true))
+}
+
+pub spec fn Course.is_in(self, id: Int, sock: SockId, is_hole: Bool) -> Bool {
+  0 <= id < @passes.size and @passes[id].sock == sock and @passes[id].is_hole == is_hole
 }

@@ -2,10 +2,13 @@
 // rubs anything out.
 import ./board { Board }
 import ./counting
+import ./course { Course }
 import ./grades { Grade, Technique }
 import ./grid { Spot }
-import ./pencil { Link, Pass, PassId, Pencil }
+import ./pencil { Link, LinkId, Pass, PassId, Pencil }
 import ./ties { Standing }
+
+part proofs/deduce
 
 // One deduction: where it was made, and how many links were still undecided after it.
 pub data Step { technique: Technique, spot: Spot, open_links: Int }
@@ -43,6 +46,10 @@ fn easiest_step(edit pencil: Pencil, board: Board, grade: Grade) -> Step? {
 
 // Makes one deduction of this kind, and returns where, or none if there's none to make.
 fn apply(technique: Technique, edit pencil: Pencil, board: Board) -> Spot? {
+  claim every course: Course {
+    if (old pencil).fits(course) and course.meets(board.demands) { pencil.fits(course) }
+  }
+
   match technique {
     :exits => settle_exits(edit pencil)
     :loops => rule_out_first(edit pencil, (seen, link) => seen.would_close_loop(link))
@@ -58,11 +65,24 @@ fn apply(technique: Technique, edit pencil: Pencil, board: Board) -> Spot? {
 
 // A square that has all its thread takes no more, and one with just enough exits uses them all.
 fn settle_exits(edit pencil: Pencil) -> Spot? {
+  claim pencil.is_as_true_as(old pencil)
+
   loop {
+    invariant pencil.is_as_true_as(old pencil)
+
     pass = copy pencil.passes[try pencil.next_changed()]
     if pass.open == 0 or (pass.needed != 0 and pass.needed != pass.open) { continue }
 
     for slot in pass.links {
+      invariant pencil.is_as_true_as(old pencil)
+      invariant every course: Course {
+        if (old pencil).fits(course) {
+          every each in pass.links {
+            if pencil.offers(each) { pencil.owes(course, each) == (pass.needed != 0) }
+          }
+        }
+      }
+
       id = slot else continue
       if pencil.links[id].mark is not :open { continue }
       if pass.needed == 0 { pencil.rule_out(id) } else { pencil.draw(id) }
@@ -81,6 +101,8 @@ fn rule_out_first(edit pencil: Pencil, is_impossible: fn(Pencil, Link) -> Bool) 
 // Where a square has a choice of exits, but can't avoid all those that put it on one side, it's on
 // that side.
 fn settle_fork(edit pencil: Pencil) -> Spot? {
+  claim pencil.is_as_true_as(old pencil)
+
   for id in 0..pencil.passes.size {
     pass = copy pencil.passes[id]
     if pass.open == 0 { continue }
@@ -100,10 +122,41 @@ fn settle_fork(edit pencil: Pencil) -> Spot? {
 
 // Returns where each of its undecided exits would leave this pass standing.
 fn standings_by_exit(pencil: Pencil, id: PassId, pass: Pass) -> List<Standing> {
-  pass.links.filter_map(slot => {
-    link = pencil.links[try slot]
-    if link.mark is not :open { return none }
-    far = pencil.sides.standing(link.far_end(id))
-    Standing { leader: far.leader, is_flipped: far.is_flipped != link.is_seam }
-  })
+  claim every course: Course, outcome: Standing {
+    if pencil.fits(course) and pencil.passes.get(id) == pass and not is_true(course, id, outcome) {
+      result.count(other => other == outcome) <= pass.open - pass.needed
+    }
+  }
+
+  var outcomes = List<Standing>()
+  for tried, slot in pass.links {
+    invariant every course: Course, outcome: Standing {
+      if pencil.fits(course)
+          and pencil.passes.get(id) == pass
+          and not is_true(course, id, outcome) {
+        outcomes.count(other => other == outcome) <= spare_exits(pencil, course, pass, tried)
+      }
+    }
+
+    outcomes.push(standing_by_exit(pencil, id, slot) else continue)
+  }
+
+  outcomes
+}
+
+fn standing_by_exit(pencil: Pencil, id: PassId, slot: LinkId?) -> Standing? {
+  claim if result is not none { pencil.offers(slot) }
+  claim every course: Course {
+    if pencil.fits(course)
+        and pencil.owes(course, slot)
+        and slot is some(link)
+        and course.lists(id, link) {
+      result is some(standing) and is_true(course, id, standing)
+    }
+  }
+
+  link = pencil.links[try slot]
+  if link.mark is not :open { return none }
+  far = pencil.sides.standing(link.far_end(id))
+  Standing { leader: far.leader, is_flipped: far.is_flipped != link.is_seam }
 }

@@ -53,6 +53,12 @@ pub spec fn Pencil.fits(self, course: Course) -> Bool {
     and @pieces_fit(course)
 }
 
+pub spec fn Pencil.is_as_true_as(self, earlier: Pencil) -> Bool {
+  every course: Course {
+    if earlier.fits(course) { @fits(course) }
+  }
+}
+
 pub fn Pencil.new(board: Board) -> Pencil {
   // Each square's pass for a thread that goes across, and down. They differ only at a hole.
   var across: [PassId; grid.area] = [0; grid.area], down: [PassId; grid.area] = [0; grid.area]
