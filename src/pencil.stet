@@ -3,6 +3,7 @@
 import ./board { Board, SockId }
 import ./course { Course }
 import ./grid { Direction, Spot }
+import ./layout
 import ./rules { Side }
 import ./ties { Ties }
 
@@ -60,10 +61,25 @@ pub spec fn Pencil.is_as_true_as(self, earlier: Pencil) -> Bool {
 }
 
 pub fn Pencil.new(board: Board) -> Pencil {
+  claim layout.is_laid_out(board, result.passes, result.links, layout.all_turns)
+  claim result.has_first_ties(board)
+
   // Each square's pass for a thread that goes across, and down. They differ only at a hole.
   var across: [PassId; grid.area] = [0; grid.area], down: [PassId; grid.area] = [0; grid.area]
   var passes = List<Pass>()
   for spot in 0..grid.area {
+    invariant layout.are_passes_of(board, passes, spot)
+    invariant every pass in passes {
+      every slot in 0..4 { pass.links[slot] is none }
+    }
+
+    invariant every each: Spot {
+      if each < spot and board.squares[each] is not :paper {
+        across[each] == layout.pass_of(board, each, false)
+          and down[each] == layout.pass_of(board, each, true)
+      }
+    }
+
     square = board.squares[spot]
     needed = if spot == board.needle or spot == board.knot { 1 } else { 2 }
     across[spot] = passes.size
@@ -86,6 +102,14 @@ pub fn Pencil.new(board: Board) -> Pencil {
 
   pencil.pieces.tie(across[board.needle], across[board.knot])
   for spot in 0..grid.area {
+    invariant layout.is_laid_out(board, pencil.passes, pencil.links, 2 * spot)
+    invariant pencil.has_first_ties(board)
+
+    proof layout.skips_turn(board, pencil.passes, pencil.links, spot, :right)
+    if board.squares[spot] is :paper {
+      proof layout.skips_turn(board, pencil.passes, pencil.links, spot, :down)
+    }
+
     if board.squares[spot] is :paper { continue }
     if board.squares[spot] is :hole(_) {
       pencil.sides.tie(across[spot], down[spot], opposite: true)
@@ -95,6 +119,7 @@ pub fn Pencil.new(board: Board) -> Pencil {
       pencil.add_link(across[spot], :right, across[next])
     }
 
+    proof layout.skips_turn(board, pencil.passes, pencil.links, spot, :down)
     if board.next(spot, :down) is some(next) { pencil.add_link(down[spot], :down, down[next]) }
   }
 
@@ -102,6 +127,23 @@ pub fn Pencil.new(board: Board) -> Pencil {
 }
 
 fn Pencil.add_link(edit self, from: PassId, direction: Direction, to: PassId) {
+  claim identical(self, Pencil {
+    ..old self,
+    passes: @passes,
+    links: @links,
+    open_links: @open_links,
+  })
+
+  claim every board: Board, spot: Spot, next: Spot {
+    if layout.is_turn(board, old @passes, old @links, spot, direction, next)
+        and from == layout.pass_of(board, spot, layout.is_vertical(direction))
+        and to == layout.pass_of(board, next, layout.is_vertical(direction)) {
+      layout.is_laid_out(board, @passes, @links, layout.turn_of(spot, direction) + 1)
+    }
+  } by {
+    layout.takes_turn(board, old @passes, old @links, spot, direction, next, @passes, @links)
+  }
+
   @passes[from].links[Int(direction)] = @links.size
   @passes[to].links[Int(grid.opposite(direction))] = @links.size
   @passes[from].open += 1

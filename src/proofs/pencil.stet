@@ -162,3 +162,27 @@ proof fn loop_is_unused(pencil: Pencil, course: Course, id: LinkId) {
   other = course.steps.find_where(each => pencil.is_open(each) and each != id) else 0
   prove pencil.pieces.hold_for(course.between(at, other))
 }
+
+// Nothing is tied but the needle to the knot, and each hole's passes as opposites.
+spec fn Pencil.has_first_ties(self, board: Board) -> Bool {
+  @links_to_draw == @passes.size - 1
+    and @stretches.are_level()
+    and @pieces.are_level()
+    and (every sides: List<Bool> {
+      if sides.size == @passes.size { @stretches.hold_for(sides) }
+    })
+    and (every sides: List<Bool> {
+      if sides.size == @passes.size and layout.crosses_holes(board, sides) {
+        @sides.hold_for(sides)
+      }
+    })
+    and if board.squares[board.needle] is not :paper and board.squares[board.knot] is not :paper {
+      needle = layout.pass_of(board, board.needle, false)
+      @needle == needle and every sides: List<Bool> {
+        if sides.size == @passes.size
+            and sides.get(needle) == sides.get(layout.pass_of(board, board.knot, false)) {
+          @pieces.hold_for(sides)
+        }
+      }
+    }
+}
