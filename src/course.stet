@@ -90,3 +90,48 @@ pub spec fn Course.hole_passes(self, sock: SockId, count: Int) -> Int {
 pub spec fn Course.is_in(self, id: Int, sock: SockId, is_hole: Bool) -> Bool {
   0 <= id < @passes.size and @passes[id].sock == sock and @passes[id].is_hole == is_hole
 }
+
+// Of a pass's links, a course can only use the steps just before and after its place.
+pub proof fn steps_at(course: Course, pass: Int) {
+  require course.is_valid(), 0 <= pass < course.passes.size
+
+  spec at = course.place[pass]
+
+  require 0 <= at <= course.steps.size
+  require if at > 0 { course.lists(pass, course.steps[at - 1]) }
+  require if at < course.steps.size { course.lists(pass, course.steps[at]) }
+
+  claim course.exits_taken(course.passes[pass]) == Int(at > 0) + Int(at < course.steps.size)
+
+  slots = course.passes[pass].links
+  (before, after) = (course.steps.get(at - 1) else -1, course.steps.get(at) else -1)
+  prove every slot in 0..4 {
+    course.takes(slots[slot]) == (is_link(slots[slot], before) or is_link(slots[slot], after))
+  } by {
+    if slots[slot] is some(link) and course.uses(link) {
+      prove course.is_step(course.step_of(link))
+    }
+  }
+
+  if 0 < at < course.steps.size {
+    prove course.is_step(at - 1) and course.is_step(at)
+    prove before != after
+  }
+
+  prove every slot in 0..4 {
+    every other in 0..slot { slots[slot] is none or slots[slot] != slots[other] }
+  }
+}
+
+pub spec fn Course.takes(self, slot: LinkId?) -> Bool { slot is some(link) and @uses(link) }
+
+pub spec fn Course.exits_taken(self, pass: Pass) -> Int {
+  slots = pass.links
+  Int(@takes(slots[0])) + Int(@takes(slots[1])) + Int(@takes(slots[2])) + Int(@takes(slots[3]))
+}
+
+pub spec fn Course.step_of(self, link: Int) -> Int {
+  claim if @uses(link) { 0 <= result < @steps.size and @steps[result] == link }
+
+  @steps.find_where(each => each == link) else 0
+}

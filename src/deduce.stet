@@ -5,7 +5,8 @@ import ./counting
 import ./course { Course }
 import ./grades { Grade, Technique }
 import ./grid { Spot }
-import ./pencil { Link, LinkId, Pass, PassId, Pencil }
+import ./pencil { Link, LinkId, Pass, PassId, Pencil, is_true_of_solutions }
+import ./solution
 import ./ties { Standing }
 
 part proofs/deduce
@@ -24,11 +25,26 @@ pub fn Working.grade(self) -> Grade {
 // Takes the easiest step that there is, until the board is solved or the grade allows no more. So
 // a harder technique is used only where all the easier ones are stuck.
 pub fn solve(board: Board, grade: Grade) -> Working {
+  // It never guesses: however many solutions a board has, each mark is true of them all.
+  claim every thread: List<Spot> {
+    if solution.solves(board, thread) and board.needle != board.knot {
+      result.pencil.is_true_of(thread)
+    }
+  }
+
+  claim every step in result.steps { grade.allows(step.technique) }
+
   var pencil = Pencil(board), steps = List<Step>()
+  spec blank = pencil
   while not pencil.is_finished() {
+    invariant every course: Course {
+      if blank.fits(course) and course.meets(board.demands) { pencil.fits(course) }
+    }
+
     steps.push(easiest_step(edit pencil, board, grade) else break)
   }
 
+  proof is_true_of_solutions(board, blank, pencil)
   Working { pencil, steps }
 }
 

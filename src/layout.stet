@@ -232,3 +232,18 @@ pub proof fn takes_turn(
     turn_is_unique(board, spot, direction, passes[id].spot, way)
   }
 }
+
+// A link is the only one between its two squares, since it's where either end would look for it.
+pub proof fn link_is_found(board: Board, passes: [Pass], links: [Link], id: Int, end: Size) {
+  require is_laid_out(board, passes, links, all_turns), 0 <= id < links.size
+  require end == links[id].from or end == links[id].to
+
+  spec direction = grid.heading(passes[end].spot, passes[links[id].far_end(end)].spot)
+  claim end == pass_of(board, passes[end].spot, is_vertical(direction))
+  claim passes[end].links[Int(direction)] is some(found) and found == id
+
+  prove is_linked(board, passes, links, all_turns, end, :up)
+  prove is_linked(board, passes, links, all_turns, end, :right)
+  prove is_linked(board, passes, links, all_turns, end, :down)
+  prove is_linked(board, passes, links, all_turns, end, :left)
+}

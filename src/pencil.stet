@@ -5,7 +5,12 @@ import ./course { Course }
 import ./grid { Direction, Spot }
 import ./layout
 import ./rules { Side }
+import ./solution
 import ./ties { Ties }
+import ./tracing {
+  Tracing, course_is_valid, demands_are_met, holes_are_crossed, needs_are_met, place_has_pass,
+  uses_what_the_thread_does,
+}
 
 part proofs/pencil
 
@@ -44,6 +49,23 @@ pub type Pencil {
   changed: List<PassId>,
 }
 
+// The thread takes every step that's been drawn, and none that's been ruled out.
+pub spec fn Pencil.is_true_of(self, thread: [Spot]) -> Bool {
+  every link in @links { @mark_is_true(thread, link) }
+}
+
+spec fn Pencil.mark_is_true(self, thread: [Spot], link: Link) -> Bool {
+  link.from < @passes.size
+    and link.to < @passes.size
+    and (link.mark is :open
+      or (link.mark is :thread)
+        == solution.steps_between(thread, @passes[link.from].spot, @passes[link.to].spot))
+}
+
+pub spec fn Pencil.is_blank(self, board: Board) -> Bool {
+  layout.is_laid_out(board, @passes, @links, layout.all_turns) and @has_first_ties(board)
+}
+
 // Everything that's been marked or worked out is true of this course.
 pub spec fn Pencil.fits(self, course: Course) -> Bool {
   course.is_valid()
@@ -61,8 +83,7 @@ pub spec fn Pencil.is_as_true_as(self, earlier: Pencil) -> Bool {
 }
 
 pub fn Pencil.new(board: Board) -> Pencil {
-  claim layout.is_laid_out(board, result.passes, result.links, layout.all_turns)
-  claim result.has_first_ties(board)
+  claim result.is_blank(board)
 
   // Each square's pass for a thread that goes across, and down. They differ only at a hole.
   var across: [PassId; grid.area] = [0; grid.area], down: [PassId; grid.area] = [0; grid.area]
@@ -159,7 +180,7 @@ pub fn Pencil.draw(edit self, id: LinkId) {
   } by {
     marking_fits(old self, self, course, id, :thread)
     drawing_keeps_pieces(old self, self, course, id)
-    prove course.is_step(step_of(course, id))
+    prove course.is_step(course.step_of(id))
   }
 
   link = @links[id]
@@ -244,7 +265,7 @@ pub fn Pencil.would_clash(self, link: Link) -> Bool {
   claim every course: Course, id: LinkId {
     if result and @fits(course) and @links.get(id) == link { not course.uses(id) }
   } by {
-    if course.uses(id) { prove course.is_step(step_of(course, id)) }
+    if course.uses(id) { prove course.is_step(course.step_of(id)) }
   }
 
   @sides.are_opposite(link.from, link.to) == not link.is_seam

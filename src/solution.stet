@@ -71,3 +71,13 @@ pub spec fn is_on_top(board: Board, thread: [Spot], sock: SockId, at: Int) -> Bo
     and board.squares[thread[at]].sock() == sock
     and side_at(board, thread, at) is :above
 }
+
+// Whether the thread goes straight from one of these squares to the other.
+pub spec fn steps_between(thread: [Spot], a: Spot, b: Spot) -> Bool {
+  any at in 0..thread.size - 1 { is_step_between(thread, at, a, b) }
+}
+
+pub spec fn is_step_between(thread: [Spot], at: Int, a: Spot, b: Spot) -> Bool {
+  0 <= at < thread.size - 1
+    and ((thread[at] == a and thread[at + 1] == b) or (thread[at] == b and thread[at + 1] == a))
+}

@@ -109,14 +109,6 @@ proof fn ruling_out_fits(before: Pencil, after: Pencil, id: LinkId) {
   }
 }
 
-spec fn step_of(course: Course, id: Int) -> Int {
-  claim if course.uses(id) {
-    0 <= result < course.steps.size and course.steps[result] == id
-  }
-
-  course.steps.find_where(each => each == id) else 0
-}
-
 proof fn drawing_keeps_pieces(before: Pencil, after: Pencil, course: Course, id: LinkId) {
   require before.fits(course), course.uses(id), is_marked(before, after, id, :thread, 1)
   require after.links_to_draw == before.links_to_draw - 1, after.pieces.are_level()
@@ -129,7 +121,7 @@ proof fn drawing_keeps_pieces(before: Pencil, after: Pencil, course: Course, id:
 
   claim after.pieces_fit(course)
 
-  at = step_of(course, id)
+  at = course.step_of(id)
   prove course.is_step(at)
   prove every other in 0..course.steps.size { other == at or course.steps[other] != id } by {
     prove course.is_step(other)
@@ -147,7 +139,7 @@ proof fn loop_is_unused(pencil: Pencil, course: Course, id: LinkId) {
       and sides.get(pencil.links[id].from) != sides.get(pencil.links[id].to)
   }
 
-  at = step_of(course, id)
+  at = course.step_of(id)
   prove course.is_step(at)
   prove every other in 0..course.steps.size { other == at or course.steps[other] != id } by {
     prove course.is_step(other)
@@ -185,4 +177,53 @@ spec fn Pencil.has_first_ties(self, board: Board) -> Bool {
         }
       }
     }
+}
+
+proof fn blank_fits(blank: Pencil, tracing: Tracing) {
+  require tracing.is_valid(), blank.has_first_ties(tracing.board)
+  require tracing.passes == blank.passes, tracing.links == blank.links
+  claim blank.fits(tracing.course())
+
+  (board, thread, traced) = (tracing.board, tracing.thread, tracing.course())
+  course_is_valid(tracing)
+  holes_are_crossed(tracing)
+  place_has_pass(tracing, 0)
+  place_has_pass(tracing, thread.size - 1)
+  solution.only_holes_repeat(board, thread, 0, 0)
+  solution.only_holes_repeat(board, thread, thread.size - 1, 0)
+  prove tracing.pass_at(0) == layout.pass_of(board, board.needle, false)
+  prove tracing.pass_at(thread.size - 1) == layout.pass_of(board, board.knot, false)
+  prove every id in 0..blank.links.size { blank.is_open(id) }
+  prove blank.has_layout_of(traced) and blank.marks_fit(traced)
+  prove every id in 0..blank.passes.size { blank.counts_fit(traced, blank.passes[id]) } by {
+    needs_are_met(tracing, id)
+    prove layout.is_pass_of(board, id, blank.passes[id])
+  }
+
+  prove blank.sides_fit(traced)
+  prove every at in 0..traced.steps.size { blank.is_open(traced.steps[at]) } by {
+    prove traced.is_step(at)
+  }
+
+  prove blank.pieces_fit(traced)
+}
+
+// What's true of every course that the blank pencil fitted is true of every solution.
+pub proof fn is_true_of_solutions(board: Board, blank: Pencil, worked: Pencil) {
+  require blank.is_blank(board)
+  require every course: Course {
+    if blank.fits(course) and course.meets(board.demands) { worked.fits(course) }
+  }
+
+  claim every thread: List<Spot> {
+    if solution.solves(board, thread) and board.needle != board.knot { worked.is_true_of(thread) }
+  } by {
+    tracing = Tracing { board, passes: blank.passes, links: blank.links, thread }
+    blank_fits(blank, tracing)
+    demands_are_met(tracing)
+    prove worked.fits(tracing.course())
+    prove every id in 0..worked.links.size { worked.mark_is_true(thread, worked.links[id]) } by {
+      uses_what_the_thread_does(tracing, id)
+    }
+  }
 }
