@@ -39,6 +39,8 @@ pub fn Pile.bounds(self) -> Bounds {
 
 // The pile's squares, before any holes are worn in them.
 pub fn Pile.squares(self) -> [Square; grid.area] {
+  claim every spot in 0..grid.area { result[spot] is not :needle or spot == @needle }
+
   var squares = [Square.paper; grid.area]
   squares[@needle] = :needle
   for id, sock in @socks {
@@ -46,6 +48,12 @@ pub fn Pile.squares(self) -> [Square; grid.area] {
   }
 
   squares
+}
+
+// Whether a sock lies on another, or on the needle.
+pub fn Pile.has_overlap(self) -> Bool {
+  spots = @socks.flat_map(sock => spots_of(sock))
+  spots.has(@needle) or Set.of(spots).size < spots.size
 }
 
 fn spots_of(sock: Sock) -> List<Spot> { sock.spots() else panic("a pile's socks are on the paper") }

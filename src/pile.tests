@@ -22,3 +22,10 @@ test "socks don't overlap, fit the page, and have the needle between them" {
     expect squares[next] is :wool(_)
   }
 }
+
+test "a sock that lies on another, or on the needle, is an overlap" {
+  one = Sock { cut: :baby, x: 0, y: 2, to_cuff: :up, to_toe: :right }
+  expect not Pile { socks: [one, Sock { ..one, x: 3 }], needle: 2 }.has_overlap()
+  expect Pile { socks: [one, Sock { ..one, x: 2 }], needle: 9 }.has_overlap()
+  expect Pile { socks: [one, Sock { ..one, x: 3 }], needle: 1 }.has_overlap()
+}
