@@ -23,7 +23,11 @@ const missing_impasse_cost = 6
 const cost_that_halves_odds = 8
 
 pub fn make(grade: Grade, sock_count: SockCount, edit rng: Rng) -> Puzzle {
-  claim result.grade == grade
+  claim result.grade == grade and result.pile.socks.size == sock_count
+
+  // At least two socks have a demand, and at least one has none.
+  claim 2 <= result.board.demands.size < sock_count
+    and are_for_different_socks(result.board.demands)
 
   loop {
     socks = pile.pack(sock_count, edit rng)
@@ -36,8 +40,16 @@ pub fn make(grade: Grade, sock_count: SockCount, edit rng: Rng) -> Puzzle {
   }
 }
 
+spec fn are_for_different_socks(demands: [Demand]) -> Bool {
+  demands.all_distinct(demand => demand.sock)
+}
+
 // Returns none if this pile is taking too long, since another is likely to be quicker.
 fn refine(take first: Draft, sock_count: SockCount, grade: Grade, edit rng: Rng) -> Board? {
+  claim if result is some(board) {
+    2 <= board.demands.size < sock_count and are_for_different_socks(board.demands)
+  }
+
   demand_count = if grade is :routine { min_demands } else { sock_count * 2 / 3 }
   demanding = rng.sample(List.filled_by(sock_count, id => u8(id)), demand_count)
   var current = first, cost: Int? = none
@@ -101,6 +113,10 @@ fn cost_of(board: Board, working: Working, grade: Grade) -> Int {
 
 // Drops the demands that the solver doesn't need, but always leaves a few.
 fn without_idle_demands(board: Board, grade: Grade) -> Board {
+  claim if board.demands.size >= 2 and are_for_different_socks(board.demands) {
+    2 <= result.demands.size <= board.demands.size and are_for_different_socks(result.demands)
+  }
+
   var kept = copy board
   for demand in board.demands {
     if kept.demands.size <= min_demands { break }

@@ -83,6 +83,9 @@ pub fn percent(trial: Int) -> Int {
 // The experimenter never feels better.
 claim every trial in 1..1000 { percent(trial + 1) <= percent(trial) }
 
+// It reaches 0% at trial 13, and not before.
+claim every trial in 1..1000 { (percent(trial) == 0) == (trial >= 13) }
+
 test "every trial has an entry that fits three lines" {
   expect decline.size == readings.size
   expect (decline.join([]) + afterward).all(entry => entry.size <= 120)

@@ -63,6 +63,8 @@ const cuts: [Cut; 9] = [:trainer, :ankle, :ankle, :walking, :walking, :dress, :d
 
 // Returns a pile whose socks are in reading order, so that their letters are easy to find.
 pub fn pack(count: SockCount, edit rng: Rng) -> Pile {
+  claim result.socks.size == count
+
   loop {
     var pile = try_packing(count, edit rng) else continue
     pile.socks.sort_by(sock => spots_of(sock).min() else panic("a sock has squares"))
@@ -71,6 +73,8 @@ pub fn pack(count: SockCount, edit rng: Rng) -> Pile {
 }
 
 fn try_packing(count: SockCount, edit rng: Rng) -> Pile? {
+  claim if result is some(pile) { pile.socks.size == count }
+
   middle = grid.span / 2
   var pile = Pile { socks: [], needle: middle * grid.span + middle }
   for _ in 0..count {

@@ -38,6 +38,16 @@ pub fn specimens(trial: Trial, overlay: Html) -> Html {
   page.graph(graph_frame, trial.puzzle.pile.bounds(), "{socks}{overlay}")
 }
 
+// A pile that's within its limits gets squares of at least 10 mm, and stays inside the frame.
+pub proof fn has_room_for_a_pencil(bounds: Bounds) {
+  require 1 <= bounds.columns() <= pile.max_columns, 1 <= bounds.rows() <= pile.max_rows
+
+  spec size = page.square_size(bounds, graph_frame)
+  claim size >= 100
+  claim size * bounds.columns() < graph_frame.columns()
+    and size * bounds.rows() < graph_frame.rows()
+}
+
 // A note on one specimen. Its aside is left out if the margin is too full.
 pub data Note { text: Text, aside: Text }
 
