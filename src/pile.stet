@@ -37,6 +37,10 @@ pub fn Pile.bounds(self) -> Bounds {
   nothing.including([@needle]).including(@socks.flat_map(sock => spots_of(sock)))
 }
 
+pub fn Bounds.fits_page(self) -> Bool {
+  1 <= @columns() <= max_columns and 1 <= @rows() <= max_rows
+}
+
 // The pile's squares, before any holes are worn in them.
 pub fn Pile.squares(self) -> [Square; grid.area] {
   claim every spot in 0..grid.area { result[spot] is not :needle or spot == @needle }

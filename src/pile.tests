@@ -29,3 +29,9 @@ test "a sock that lies on another, or on the needle, is an overlap" {
   expect Pile { socks: [one, Sock { ..one, x: 2 }], needle: 9 }.has_overlap()
   expect Pile { socks: [one, Sock { ..one, x: 3 }], needle: 1 }.has_overlap()
 }
+
+test "a page holds 12 columns and 13 rows" {
+  (columns, rows) = (each(0..15), each(0..15))
+  expect Bounds { left: 1, top: 2, right: 1 + columns, bottom: 2 + rows }.fits_page()
+    == (1 <= columns <= 12 and 1 <= rows <= 13)
+}

@@ -24,6 +24,7 @@ pub type Puzzle {
   claim @steps == deduce.solve(@board, @grade).steps
   claim is_worn_from(@board, @pile)
   claim shows_every_demand(@board, @pile)
+  claim @pile.bounds().fits_page()
 
 pub fn is_solved_at(board: Board, grade: Grade) -> Bool {
   deduce.solve(board, grade).pencil.is_finished()
@@ -84,6 +85,7 @@ pub fn certify(pile: Pile, board: Board) -> Puzzle? {
   thread = working.pencil.thread()
   if not is_worn_from(board, pile) { panic("the board isn't this pile with a hole in each sock") }
   if not shows_every_demand(board, pile) { panic("a demand wouldn't be printed") }
+  if not pile.bounds().fits_page() { panic("the pile is too large for the page") }
   if not rules.is_solution(board, thread) { panic("the deduced thread breaks a rule") }
   if search.solutions(board, 2) != [thread] { panic("the search disagrees with the deductions") }
 

@@ -40,7 +40,7 @@ pub fn specimens(trial: Trial, overlay: Html) -> Html {
 
 // A pile that's within its limits gets squares of at least 10 mm, and stays inside the frame.
 pub proof fn has_room_for_a_pencil(bounds: Bounds) {
-  require 1 <= bounds.columns() <= pile.max_columns, 1 <= bounds.rows() <= pile.max_rows
+  require bounds.fits_page()
 
   spec size = page.square_size(bounds, graph_frame)
   claim size >= 100
