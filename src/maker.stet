@@ -24,6 +24,7 @@ const cost_that_halves_odds = 8
 
 pub fn make(grade: Grade, sock_count: SockCount, edit rng: Rng) -> Puzzle {
   claim result.grade == grade and result.pile.socks.size == sock_count
+  claim is_earned(result.board, grade) and has_no_idle_demand(result.board, grade)
 
   // At least two socks have a demand, and at least one has none.
   claim 2 <= result.board.demands.size < sock_count
@@ -46,6 +47,7 @@ spec fn are_for_different_socks(demands: [Demand]) -> Bool {
 
 // Returns none if this pile is taking too long, since another is likely to be quicker.
 fn refine(take first: Draft, sock_count: SockCount, grade: Grade, edit rng: Rng) -> Board? {
+  claim if result is some(board) { is_earned(board, grade) }
   claim if result is some(board) {
     2 <= board.demands.size < sock_count and are_for_different_socks(board.demands)
   }
@@ -117,12 +119,37 @@ fn without_idle_demands(board: Board, grade: Grade) -> Board {
     2 <= result.demands.size <= board.demands.size and are_for_different_socks(result.demands)
   }
 
-  var kept = copy board
-  for demand in board.demands {
-    if kept.demands.size <= min_demands { break }
-    fewer = Board { ..kept, demands: kept.demands.filter(other => other != demand) }
-    if earns_grade(deduce.solve(fewer, grade), grade) { kept = fewer }
-  }
+  claim if is_earned(board, grade) { is_earned(result, grade) }
+  claim has_no_idle_demand(result, grade)
 
-  kept
+  // Without one demand, the solver may be stuck more often, and so earn its grade without another
+  // that has already been tried.
+  var kept = copy board
+  loop {
+    start = copy kept
+    var has_dropped = false
+    for at, demand in start.demands {
+      invariant has_dropped
+        or (kept == start
+          and every tried in start.demands[..at] { not is_earned(without(start, tried), grade) })
+
+      if kept.demands.size <= min_demands { return kept }
+      fewer = without(kept, demand)
+      if is_earned(fewer, grade) { (kept, has_dropped) = (fewer, true) }
+    }
+
+    if not has_dropped { return kept }
+  }
 }
+
+// Beyond two, the puzzle wouldn't earn its grade without any one of them.
+spec fn has_no_idle_demand(board: Board, grade: Grade) -> Bool {
+  board.demands.size <= 2
+    or every demand in board.demands { not is_earned(without(board, demand), grade) }
+}
+
+fn without(board: Board, demand: Demand) -> Board {
+  Board { ..board, demands: board.demands.filter(other => other != demand) }
+}
+
+fn is_earned(board: Board, grade: Grade) -> Bool { earns_grade(deduce.solve(board, grade), grade) }

@@ -1,3 +1,7 @@
+import ./deduce { Step }
+import ./diagrams { board_of }
+import ./grades { Technique }
+import ./pencil { Pencil }
 import ./search
 
 // Tests aren't optimized, so these seeds are ones that find a puzzle soon.
@@ -29,4 +33,37 @@ test "a board that needs a guess isn't certified" {
   undemanding = Board { ..made.board, demands: [] }
   expect search.solutions(undemanding, 2).size == 2
   expect puzzle.certify(made.pile, undemanding) is none
+}
+
+// This is trial 168 of seed 58, at grade awkward with 8 socks.
+test "a demand is dropped even if it only becomes idle once a later one has gone" {
+  rows = """
+    ...aa....... ...aa....... ...aaaaabbbb ...aaAAaBbbb .cccddddDdbb .cccDdddddbb
+    ..ccdd*ee... ffCceeeEegg. ffcceeeeEgg. fffFhhHhGgg. ffffhhhhggg. ......hh....
+    """
+  demands = [(4, 9), (7, 5), (3, 11), (2, 9), (5, 11)].map(((sock, on_top)) => Demand {
+    sock: u8(sock),
+    on_top,
+  })
+
+  kept = without_idle_demands(board_of(rows, (3, 6), demands), :awkward)
+  expect kept.demands.size == 2
+  expect earns_grade(deduce.solve(kept, :awkward), :awkward)
+}
+
+test "steps with no progress on the thread between them are one impasse" {
+  taken: List<(Technique, Int)> = [
+    (:exits, 9),
+    (:loops, 8),
+    (:sides, 7),
+    (:tally, 7),
+    (:tally, 7),
+    (:sums, 7),
+    (:exits, 5),
+    (:tally, 5),
+    (:forks, 5),
+  ]
+  steps = taken.map(((technique, open_links)) => Step { technique, spot: 0, open_links })
+  working = Working { pencil: Pencil(board_of("*a", (1, 0))), steps }
+  expect Grade.all.map(grade => impasses(working, grade)) == [1, 2, 0, 2]
 }
