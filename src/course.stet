@@ -102,25 +102,6 @@ pub proof fn steps_at(course: Course, pass: Int) {
   require if at < course.steps.size { course.lists(pass, course.steps[at]) }
 
   claim course.exits_taken(course.passes[pass]) == Int(at > 0) + Int(at < course.steps.size)
-
-  slots = course.passes[pass].links
-  (before, after) = (course.steps.get(at - 1) else -1, course.steps.get(at) else -1)
-  prove every slot in 0..4 {
-    course.takes(slots[slot]) == (is_link(slots[slot], before) or is_link(slots[slot], after))
-  } by {
-    if slots[slot] is some(link) and course.uses(link) {
-      prove course.is_step(course.step_of(link))
-    }
-  }
-
-  if 0 < at < course.steps.size {
-    prove course.is_step(at - 1) and course.is_step(at)
-    prove before != after
-  }
-
-  prove every slot in 0..4 {
-    every other in 0..slot { slots[slot] is none or slots[slot] != slots[other] }
-  }
 }
 
 pub spec fn Course.takes(self, slot: LinkId?) -> Bool { slot is some(link) and @uses(link) }

@@ -84,13 +84,10 @@ fn settle_exits(edit pencil: Pencil) -> Spot? {
   claim pencil.is_as_true_as(old pencil)
 
   loop {
-    invariant pencil.is_as_true_as(old pencil)
-
     pass = copy pencil.passes[try pencil.next_changed()]
     if pass.open == 0 or (pass.needed != 0 and pass.needed != pass.open) { continue }
 
     for slot in pass.links {
-      invariant pencil.is_as_true_as(old pencil)
       invariant every course: Course {
         if (old pencil).fits(course) {
           every each in pass.links {

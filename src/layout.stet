@@ -123,10 +123,6 @@ pub proof fn skips_turn(
   if board.squares[spot] is :paper or board.next(spot, direction) is none {
     prove every id in 0..passes.size {
       every way: Direction { is_linked(board, passes, links, turn + 1, id, way) }
-    } by {
-      prove is_linked(board, passes, links, turn, id, way)
-      prove is_pass_of(board, id, passes[id])
-      turn_is_unique(board, spot, direction, passes[id].spot, way)
     }
   }
 }
@@ -209,26 +205,20 @@ pub proof fn takes_turn(
   turn = turn_of(spot, direction)
   turn_is_unique(board, spot, direction, next, direction)
   prove passes[from].spot == spot and passes[to].spot == next
-  prove is_linked(board, passes, links, turn, from, direction)
-  prove is_linked(board, passes, links, turn, to, grid.opposite(direction))
   prove passes[from].links[Int(direction)] is none
   prove passes[to].links[Int(grid.opposite(direction))] is none
   prove every id in 0..passes.size {
     new_passes[id].spot == passes[id].spot and new_passes[id].sock == passes[id].sock
   }
 
-  prove every id in 0..passes.size { is_pass_of(board, id, new_passes[id]) } by {
-    prove is_pass_of(board, id, passes[id])
-  }
+  prove every id in 0..passes.size { is_pass_of(board, id, new_passes[id]) }
 
   prove are_passes_of(board, new_passes, grid.area)
   prove course.is_wired(new_passes, new_links)
-  prove every link in new_links { is_blank(new_passes, link) }
   prove every id in 0..passes.size {
     every way: Direction { is_linked(board, new_passes, new_links, turn + 1, id, way) }
   } by {
     prove is_linked(board, passes, links, turn, id, way)
-    prove is_pass_of(board, id, passes[id])
     turn_is_unique(board, spot, direction, passes[id].spot, way)
   }
 }

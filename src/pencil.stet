@@ -127,9 +127,6 @@ pub fn Pencil.new(board: Board) -> Pencil {
     invariant pencil.has_first_ties(board)
 
     proof layout.skips_turn(board, pencil.passes, pencil.links, spot, :right)
-    if board.squares[spot] is :paper {
-      proof layout.skips_turn(board, pencil.passes, pencil.links, spot, :down)
-    }
 
     if board.squares[spot] is :paper { continue }
     if board.squares[spot] is :hole(_) {
@@ -179,7 +176,6 @@ pub fn Pencil.draw(edit self, id: LinkId) {
     if (old self).fits(course) and course.uses(id) { @fits(course) }
   } by {
     marking_fits(old self, self, course, id, :thread)
-    drawing_keeps_pieces(old self, self, course, id)
     prove course.is_step(course.step_of(id))
   }
 
@@ -254,6 +250,7 @@ pub fn Pencil.would_close_loop(self, link: Link) -> Bool {
   claim every course: Course, id: LinkId {
     if result and @fits(course) and @is_open(id) and @links[id] == link { not course.uses(id) }
   } by {
+    // This says why a link within one piece can only be the last to be drawn.
     if course.uses(id) { loop_is_unused(self, course, id) }
   }
 
@@ -264,8 +261,6 @@ pub fn Pencil.would_close_loop(self, link: Link) -> Bool {
 pub fn Pencil.would_clash(self, link: Link) -> Bool {
   claim every course: Course, id: LinkId {
     if result and @fits(course) and @links.get(id) == link { not course.uses(id) }
-  } by {
-    if course.uses(id) { prove course.is_step(course.step_of(id)) }
   }
 
   @sides.are_opposite(link.from, link.to) == not link.is_seam

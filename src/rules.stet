@@ -45,8 +45,6 @@ pub fn stitched_on_top(board: Board, thread: [Spot], sock: SockId) -> Int {
 
   var count = 0
   for at, side in sides(board, thread) {
-    invariant count == solution.on_top(board, thread, sock, at)
-
     if side is :above and board.squares[thread[at]].sock() == sock { count += 1 }
   }
 

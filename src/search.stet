@@ -19,7 +19,6 @@ pub fn solutions(board: Board, limit: Int) -> List<List<Spot>> {
   var walk = Walk { limit }
   for spot in 0..grid.area { walk.passes_left[spot] = board.squares[spot].passes() }
 
-  proof begins_every_solution(walk, board)
   walk.visit(board, board.needle, :beneath)
   take walk.found
 }
@@ -55,10 +54,6 @@ fn Walk.visit(edit self, board: Board, spot: Spot, side: Side) {
     proof next_step_is_fair(here, board, spot)
     for tried, direction in Direction.all {
       invariant identical(self, Walk { ..here, found: @found })
-      invariant (old @found).is_prefix_of(@found)
-      invariant every thread in @found {
-        (old @found).has(thread) or solution.solves(board, thread)
-      }
 
       invariant every whole: List<Spot> {
         if here.leaves_by(board, whole, spot, tried) { @has_found(whole) }
@@ -118,10 +113,6 @@ fn Walk.stitched_on_top(self, board: Board, sock: SockId) -> Int {
 
   var count = 0
   for at, spot in @thread {
-    invariant every whole: List<Spot> {
-      if @leads_to(board, whole) { count == solution.on_top(board, whole, sock, at) }
-    }
-
     if @sides[at] is :above and board.squares[spot].sock() == sock { count += 1 }
   }
 

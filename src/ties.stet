@@ -41,13 +41,6 @@ pub fn Ties.standing(self, item: Size) -> Standing {
 
   var leader = item, is_flipped = false
   while @entries[leader].parent != leader {
-    invariant if @are_level() { not is_flipped }
-    invariant every sides: List<Bool> {
-      if @hold_for(sides) and item < sides.size {
-        leader < sides.size and (sides[item] != sides[leader]) == is_flipped
-      }
-    }
-
     invariant item == leader or item < @entries.size
 
     is_flipped = is_flipped != @entries[leader].is_flipped

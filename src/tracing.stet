@@ -62,10 +62,8 @@ pub proof fn place_has_pass(tracing: Tracing, at: Int) {
   second = solution.second_visit(thread, thread[at])
   solution.only_holes_repeat(board, thread, at, at)
   prove solution.visits(thread, thread[at]) == board.squares[thread[at]].passes()
-  solution.only_holes_repeat(board, thread, at, first)
   if board.squares[thread[at]] is :hole(_) {
     solution.passes_are_square(board, thread, first, second)
-    prove at == first or at == second
   }
 }
 
@@ -77,8 +75,6 @@ pub proof fn pass_has_place(tracing: Tracing, id: Int) {
   claim tracing.pass_at(at) == id
 
   (board, thread, spot) = (tracing.board, tracing.thread, tracing.passes[id].spot)
-  prove layout.is_pass_of(board, id, tracing.passes[id])
-  prove solution.visits(thread, spot) == board.squares[spot].passes()
   if board.squares[spot] is :hole(_) {
     solution.passes_are_square(
       board,
@@ -100,12 +96,6 @@ proof fn step_has_axis(tracing: Tracing, at: Int, next: Int) {
     == pass_of(tracing.board, tracing.thread[at], layout.is_vertical(direction))
   claim layout.is_vertical(direction)
     == layout.is_vertical(grid.heading(tracing.thread[next], tracing.thread[at]))
-
-  (board, thread) = (tracing.board, tracing.thread)
-  solution.only_holes_repeat(board, thread, next, next)
-  prove grid.are_adjacent(thread[at], thread[next])
-  solution.step_sizes(thread[at], thread[next])
-  if board.squares[thread[at]] is :hole(_) { prove solution.goes_straight(thread, at) }
 }
 
 proof fn step_has_link(tracing: Tracing, at: Int) {
@@ -165,8 +155,6 @@ proof fn counts_match(tracing: Tracing, is_counted: fn(Int) -> Bool) {
 
   prove every id in 0..tracing.passes.size {
     0 <= tracing.place_of(id) < tracing.thread.size and tracing.pass_at(tracing.place_of(id)) == id
-  } by {
-    pass_has_place(tracing, id)
   }
 
   count_fits(
@@ -220,10 +208,8 @@ pub proof fn count_fits(
     every i in 0..j { counted[i] < counted[j] }
   }
 
-  prove every i in counted { 0 <= i < size and is_counted(i) }
   prove every i in counted { partners.has(partner(i)) } by {
     prove range_list(0, room)[partner(i)] == partner(i)
-    filter_is(range_list(0, room), is_partner)
   }
 
   pigeonhole(counted, partner, partners)
@@ -239,13 +225,10 @@ pub proof fn needs_are_met(tracing: Tracing, id: Int) {
   (at, last) = (tracing.place_of(id), thread.size - 1)
   pass_has_place(tracing, id)
   course_is_valid(tracing)
-  solution.only_holes_repeat(board, thread, at, 0)
   solution.only_holes_repeat(board, thread, at, last)
   prove layout.is_pass_of(board, id, tracing.passes[id])
-  prove tracing.passes[id].needed == Int(at > 0) + Int(at < last)
   prove tracing.course().place[id] == at
   if at > 0 { step_has_link(tracing, at - 1) }
-  if at < last { step_has_link(tracing, at) }
   traced = tracing.course()
   prove if at > 0 { traced.lists(id, traced.steps[at - 1]) }
   prove if at < last { traced.lists(id, traced.steps[at]) }
@@ -284,9 +267,6 @@ proof fn twin_is_opposite(tracing: Tracing, id: Int) {
   spot = tracing.passes[id].spot
   prove layout.is_pass_of(tracing.board, id, tracing.passes[id])
   prove 0 <= twin < tracing.passes.size and tracing.passes[twin].spot == spot
-  prove layout.is_pass_of(tracing.board, twin, tracing.passes[twin])
-  pass_has_place(tracing, id)
-  pass_has_place(tracing, twin)
 }
 
 proof fn holes_count_once(tracing: Tracing, sock: SockId) {

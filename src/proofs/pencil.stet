@@ -105,33 +105,11 @@ proof fn ruling_out_fits(before: Pencil, after: Pencil, id: LinkId) {
     if before.fits(course) and not course.uses(id) { after.fits(course) }
   } by {
     marking_fits(before, after, course, id, :ruled_out)
-    count_same(course.steps, each => before.is_open(each), each => after.is_open(each))
   }
 }
 
-proof fn drawing_keeps_pieces(before: Pencil, after: Pencil, course: Course, id: LinkId) {
-  require before.fits(course), course.uses(id), is_marked(before, after, id, :thread, 1)
-  require after.links_to_draw == before.links_to_draw - 1, after.pieces.are_level()
-  require every sides: List<Bool> {
-    if before.pieces.hold_for(sides)
-        and sides.get(before.links[id].from) == sides.get(before.links[id].to) {
-      after.pieces.hold_for(sides)
-    }
-  }
-
-  claim after.pieces_fit(course)
-
-  at = course.step_of(id)
-  prove course.is_step(at)
-  prove every other in 0..course.steps.size { other == at or course.steps[other] != id } by {
-    prove course.is_step(other)
-  }
-
-  count_differs_at(course.steps, at, each => before.is_open(each), each => after.is_open(each))
-}
-
-// Some other step is still to be drawn, and the two ends of this one are on either side of that
-// cut.
+// Some other step is still to be drawn. Cutting the course at both would part this link's ends, and
+// no piece of thread reaches across such a cut.
 proof fn loop_is_unused(pencil: Pencil, course: Course, id: LinkId) {
   require pencil.fits(course), pencil.is_open(id), course.uses(id), pencil.links_to_draw > 1
   claim any sides: List<Bool> {
@@ -221,7 +199,6 @@ pub proof fn is_true_of_solutions(board: Board, blank: Pencil, worked: Pencil) {
     tracing = Tracing { board, passes: blank.passes, links: blank.links, thread }
     blank_fits(blank, tracing)
     demands_are_met(tracing)
-    prove worked.fits(tracing.course())
     prove every id in 0..worked.links.size { worked.mark_is_true(thread, worked.links[id]) } by {
       uses_what_the_thread_does(tracing, id)
     }

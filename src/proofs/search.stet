@@ -39,20 +39,10 @@ spec fn Walk.is_hopeless(self, board: Board) -> Bool {
   every whole: List<Spot> { not @leads_to(board, whole) }
 }
 
-proof fn begins_every_solution(walk: Walk, board: Board) {
-  require walk.thread.is_empty(), walk.sides.is_empty()
-  require every spot in 0..grid.area { walk.passes_left[spot] == board.squares[spot].passes() }
-  claim every whole: List<Spot> {
-    if solution.solves(board, whole) { walk.goes_on_to(board, whole, board.needle, :beneath) }
-  }
-}
-
 // A square has passes left just when the solution has still to come to it.
 proof fn still_to_come(walk: Walk, board: Board, whole: [Spot], at: Int) {
   require walk.leads_to(board, whole), walk.thread.size <= at < whole.size
   claim walk.passes_left[whole[at]] > 0
-
-  prove whole[walk.thread.size..][at - walk.thread.size] == whole[at]
 }
 
 spec fn next_visit(walk: Walk, whole: [Spot], spot: Spot) -> Int {
@@ -69,9 +59,6 @@ proof fn step_is_offered(board: Board, whole: [Spot], from: Int, to: Int) {
   require solution.solves(board, whole), 0 <= from < whole.size, 0 <= to < whole.size
   require (from - to).abs() == 1
   claim board.next(whole[from], grid.heading(whole[from], whole[to])) == whole[to]
-
-  solution.only_holes_repeat(board, whole, to, to)
-  prove grid.are_adjacent(whole[from], whole[to])
 }
 
 proof fn takes_step(before: Walk, after: Walk, board: Board, spot: Spot, side: Side) {
@@ -85,9 +72,6 @@ proof fn takes_step(before: Walk, after: Walk, board: Board, spot: Spot, side: S
       after.leads_to(board, whole)
         and if spot == board.knot { after.thread == whole } else { after.thread.size < whole.size }
     }
-  } by {
-    solution.only_holes_repeat(board, whole, before.thread.size, whole.size - 1)
-    prove whole[before.thread.size..] == [spot] + whole[after.thread.size..]
   }
 }
 
@@ -115,8 +99,6 @@ proof fn next_step_is_fair(walk: Walk, board: Board, spot: Spot) {
     }
   } by {
     at = walk.thread.size - 1
-    step_is_offered(board, whole, at, at + 1)
-    still_to_come(walk, board, whole, at + 1)
     if at > 0 { solution.never_turns_back(board, whole, at) }
     if board.squares[spot] is not :hole(_) {
       prove every beside: Spot {
@@ -139,8 +121,6 @@ spec fn Walk.unfinished(self, board: Board, sock: SockId, below: Int) -> [Int] {
 proof fn is_unfinished(walk: Walk, board: Board, sock: SockId, spot: Spot, below: Int) {
   require spot < below, board.squares[spot].sock() == sock, walk.passes_left[spot] > 0
   claim walk.unfinished(board, sock, below).has(spot)
-
-  prove range_list(0, below)[spot] == spot
 }
 
 // Each unfinished square adds at most one to its sock's count.
@@ -169,11 +149,6 @@ proof fn count_of_one_is_in_reach(walk: Walk, board: Board, whole: [Spot], sock:
     .filter(at => solution.is_on_top(board, whole, sock, at))
   prove every at in walk.thread.size..whole.size { walk.passes_left[whole[at]] > 0 } by {
     still_to_come(walk, board, whole, at)
-  }
-
-  prove solution.on_top(board, whole, sock, whole.size) == so_far + later.size
-  prove every j in 0..later.size {
-    every i in 0..j { later[i] < later[j] }
   }
 
   prove every at in later {
@@ -207,7 +182,6 @@ proof fn step_is_exit(walk: Walk, board: Board, whole: [Spot], head: Spot, from:
   claim walk.exit(board, head, whole[from], grid.heading(whole[from], whole[to])) == whole[to]
 
   step_is_offered(board, whole, from, to)
-  if to >= walk.thread.size { still_to_come(walk, board, whole, to) }
 }
 
 proof fn has_two_exits(walk: Walk, board: Board, head: Spot, spot: Spot) {
@@ -272,6 +246,5 @@ proof fn reaches(
   if at >= walk.thread.size {
     reaches(walk, board, whole, head, is_reached, at - 1)
     step_is_exit(walk, board, whole, head, at - 1, at)
-    prove Direction.all.has(grid.heading(whole[at - 1], whole[at]))
   }
 }

@@ -6,21 +6,6 @@ pub proof fn only_holes_repeat(board: Board, thread: [Spot], at: Int, other: Int
   require solves(board, thread), 0 <= at < thread.size, 0 <= other < thread.size
   claim board.squares[thread[at]] is not :paper
   claim if at != other and thread[at] == thread[other] { board.squares[thread[at]] is :hole(_) }
-
-  count_range(thread, each => each == thread[at])
-  if at != other and thread[at] == thread[other] {
-    visited_twice(thread, min(at, other), max(at, other))
-  }
-}
-
-proof fn visited_twice(thread: [Spot], first: Int, second: Int) {
-  require 0 <= first < second < thread.size, thread[first] == thread[second]
-  claim visits(thread, thread[first]) >= 2
-
-  prove thread == thread[..second] + thread[second..]
-
-  count_join(thread[..second], thread[second..], each => each == thread[first])
-  prove thread[..second][first] == thread[first] and thread[second..][0] == thread[first]
 }
 
 pub spec fn first_visit(thread: [Spot], spot: Int) -> Int {
@@ -58,8 +43,6 @@ pub proof fn passes_are_square(board: Board, thread: [Spot], first: Int, second:
   only_holes_repeat(board, thread, first, second)
   never_repeats_a_step(board, thread, first, second)
   never_reverses_a_step(board, thread, first, second)
-  step_sizes(thread[first - 1], thread[first])
-  step_sizes(thread[second - 1], thread[second])
 }
 
 // The square before would be a hole too, and so on back to the needle.
@@ -69,7 +52,6 @@ proof fn never_repeats_a_step(board: Board, thread: [Spot], first: Int, second: 
 
   only_holes_repeat(board, thread, first - 1, second - 1)
   if thread[first - 1] == thread[second - 1] {
-    prove goes_straight(thread, first - 1) and goes_straight(thread, second - 1)
     never_repeats_a_step(board, thread, first - 1, second - 1)
   }
 }
@@ -83,7 +65,6 @@ proof fn never_reverses_a_step(board: Board, thread: [Spot], first: Int, second:
   if second == first + 2 { never_turns_back(board, thread, first + 1) }
   if second > first + 2 and thread[first + 1] == thread[second - 1] {
     only_holes_repeat(board, thread, first + 1, second - 1)
-    prove goes_straight(thread, first + 1) and goes_straight(thread, second - 1)
     never_reverses_a_step(board, thread, first + 1, second - 1)
   }
 }
@@ -95,8 +76,6 @@ pub proof fn never_turns_back(board: Board, thread: [Spot], at: Int) {
 
   prove if thread[at - 1] == thread[at + 1] {
     side_at(board, thread, at - 1) == side_at(board, thread, at + 1)
-  } by {
-    unfold side_at(board, thread, at + 1) 2
   }
 }
 
@@ -106,15 +85,12 @@ pub proof fn joins_hole(board: Board, thread: [Spot], at: Int, hole: Spot) {
   require board.squares[hole] is :hole(_), board.squares[thread[at]] is not :hole(_)
   claim (at > 0 and thread[at - 1] == hole) or (at < thread.size - 1 and thread[at + 1] == hole)
 
-  prove visits(thread, hole) == 2
-
   first = first_visit(thread, hole)
   second = second_visit(thread, hole)
   passes_are_square(board, thread, first, second)
   prove goes_straight(thread, first) and goes_straight(thread, second)
   step_sizes(thread[at], hole)
   step_sizes(thread[first - 1], hole)
-  step_sizes(thread[second - 1], hole)
   only_holes_repeat(board, thread, at, first - 1)
   only_holes_repeat(board, thread, at, first + 1)
   only_holes_repeat(board, thread, at, second - 1)
