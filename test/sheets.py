@@ -248,10 +248,11 @@ def main():
         for options in (
             "--seed 1",  # Trial 11 needs FORKS to tie two squares whose sides are both unknown.
             "--seed 2 --trials 2 --grade routine --socks 9",
+            "--seed 16 --first 12 --trials 1 --socks 6",  # This is grave by SUMS alone.
             f"--seed {2**64 - 1} --first 999 --trials 1 --socks 8",
         ):
             subprocess.run([os.environ["PROGRAM"], folder, *options.split()], check=True)
-        assert len(list(folder.iterdir())) == 2 * 15
+        assert len(list(folder.iterdir())) == 2 * 16
     for answer_path in sorted(folder.glob("*-answer.svg")):
         print("checking", answer_path.name, flush=True)
         check_trial(answer_path)
