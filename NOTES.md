@@ -11,7 +11,7 @@
 ## Rules that must always hold
 1. The answer sheet shows a thread that obeys every rule printed on the puzzle.
 2. No other thread solves the puzzle.
-3. I never have to guess.
+3. I never have to guess: the deductions that the answer sheet prints are enough.
 4. The grade names the hardest deduction that I need: no easier ones will do, and I need no harder.
 5. Every sock has a hole, and is left half mended while the needle attends to a rival.
 6. The sheet shows the puzzle that was checked, and doesn't give its answer away.

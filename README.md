@@ -41,23 +41,44 @@ and counts its uses.
 
 ## How sure it is
 
-**Proved**
-- In the rules that judge a thread (src/rules.stet), the side switches exactly when the sock changes,
-  and any thread that they accept leaves the sock between a hole's two passes.
-- A puzzle's grade is the lowest at which the program's solver finishes it.
+**Proved.** These are about the board that the program holds, and the rules as src/solution.stet
+states them. They cover the calls that return, and stop short of the SVG.
+- **No other thread solves a puzzle.** The search misses no solution of any board, and a puzzle is
+  only kept if the search finds its answer and nothing else.
+- **The solver never guesses.** Each step that it draws or rules out is true of all of a board's
+  solutions, however many it has, on any board whose knot isn't on the needle.
+- A puzzle's grade is the lowest at which the program's solver finishes it. That the solver's
+  techniques are the printed ones is only tested.
+- The code that judges a thread accepts just those that obey the rules.
+- Every sock is left for another sock between the two passes of one of its holes.
+- A puzzle has the number of socks that was asked for. At least two have a demand, and at least one
+  has none. It earns its grade (see NOTES.md), and if it has more than two demands, it wouldn't
+  without any one of them. Counting the solver's impasses, which that rests on, is only tested.
+- A pile of up to 12 columns and 13 rows is given squares of at least 10 mm, which fit its frame.
+- Fitting notes into a crowded margin drops none of their text but the asides. Putting the demand in
+  that text, and setting it in type, are only tested.
+- Morale never rises, and reaches 0% at trial 13.
 - No puzzle can be made without passing the checks below.
 
 **Checked on every puzzle,** where a failure would stop the program before the sheet is saved
-- The answer obeys the rules, and an exhaustive search finds it and no other.
+- The answer obeys the rules, and the search finds it and no other.
 - The puzzle has the grade that was asked for, and every sock has a hole.
+- The board is the pile that's drawn, no socks overlap, and the pile is within 12 columns and 13 rows.
+- Every demand is the one that its sock will show.
 
 **Only tested**
-- That the rules in the code are the ones on the sheet, that the search misses nothing, and that the
-  solver's deductions are sound. The search is compared with one that prunes nothing, and the
-  deductions with all the solutions of small random boards.
-- The drawings. test/sheets.py reads the puzzles back from the built program's SVG, solves them with a
-  search of its own, and compares the thread on the answer sheet. It also checks that the ink is black,
-  that squares are at least 10 mm, and that text stays on the page and doesn't overlap.
+- That each technique does all that it's said to, and no more. At every step on 600 small boards, the
+  solver is compared with a plain model (src/reasoner.tests).
+- The sheets. test/sheets.py reads 16 trials back from the built program's SVG, and checks that:
+  - its own search, by the printed rules, finds the answer sheet's thread and no other
+  - the printed methods finish the puzzle, and need just the printed grade and the deduction that the
+    conclusion names (test/methods.py). The counts under USES get no second opinion
+  - each demand in the margin is the number on its sock, each finding is true of the drawn thread,
+    each rival is a sock that touches, and no pattern, complaint or history is shared (test/margins.py)
+  - the puzzle shows no thread, the ink is black, and text stays on the page and doesn't overlap
+
+  The scripts hold a copy of the printed rules and methods, and fail if the sheet's words change.
+  That their code means what those words say is for a reader to judge.
 - That a puzzle is always found: the maker tries new piles until one works.
 
 How hard each grade feels to a person hasn't been tested.
@@ -67,3 +88,7 @@ How hard each grade feels to a person hasn't been tested.
 `pile` packs the socks, and `draft` runs a thread through them. `maker` alters that thread until
 `deduce` can recover it at the right grade, and `puzzle` certifies the result against `rules` and
 `search`. `trial` adds the notes, and `puzzle_sheet` and `answer_sheet` lay out the pages.
+
+Four modules are only for proofs. `solution` states the rules, `layout` describes a blank pencil,
+`course` is a solution in a pencil's terms, and `tracing` turns the one kind of solution into the
+other. The lemmas for other modules are in src/proofs/.
