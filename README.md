@@ -90,5 +90,5 @@ How hard each grade feels to a person hasn't been tested.
 `search`. `trial` adds the notes, and `puzzle_sheet` and `answer_sheet` lay out the pages.
 
 Four modules are only for proofs. `solution` states the rules, `layout` describes a blank pencil,
-`course` is a solution in a pencil's terms, and `tracing` turns the one kind of solution into the
-other. The lemmas for other modules are in src/proofs/.
+`course` is a solution in a pencil's terms, and `tracing` turns a thread into a course. The
+lemmas for other modules are in src/proofs/.

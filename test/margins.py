@@ -36,7 +36,8 @@ def check_findings(margin, puzzle, thread):
     for letter, note in entries(margin, puzzle).items():
         rivals = [after for here, after in zip(visits, visits[1:]) if here == letter != after]
         how_often = {1: "once,", 2: "twice, first"}.get(len(rivals), f"{len(rivals)} times, first")
-        on_top = len({square for square, above in thread if above and puzzle.socks[square] == letter})
+        on_top = len({square for square, is_above in thread
+                      if is_above and puzzle.socks[square] == letter})
         total = list(puzzle.socks.values()).count(letter)
         demanded = ", as demanded" if letter in puzzle.demands else ""
         finding = f" was left {how_often} for {rivals[0]}. On top: {on_top} of {total}{demanded}."

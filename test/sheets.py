@@ -190,14 +190,14 @@ def check_patterns(graph, puzzle):
     worn = {(puzzle.socks[square_at(*numbers(mark.get("transform")))], motif.get("d"))
             for mark in graph.findall(SVG + "g") for motif in of_class(mark, "motif")}
     letters, motifs = zip(*worn)
-    assert sorted(letters) == sorted(set(puzzle.socks.values()) - {None}), "a sock has no one pattern"
+    assert sorted(letters) == sorted(set(puzzle.socks.values()) - {None}), "a pattern is wrong"
     assert len(set(motifs)) == len(motifs), "two socks share a pattern"
 
 
 def check_methods(puzzle, thread, sheet, answer):
     steps, hardest, places = methods.work_out(puzzle)
     squares = [puzzle.needle] + [square for square, _ in thread]
-    assert steps == set(map(frozenset, zip(squares, squares[1:]))), "the methods find another thread"
+    assert steps == set(map(frozenset, zip(squares, squares[1:]))), "the methods disagree"
     for page in (sheet, answer):
         title = GRADE_TITLES[hardest.grade]
         assert f"GRADE {hardest.grade} OF 4: {title}" in words_of(page), "the grade is wrong"
