@@ -1,5 +1,5 @@
 // These tests run the real main on a simulated machine. Seed 7 finds its first two puzzles soon.
-import server/scenarios { CommandResult, read_file, run_command }
+import server/scenarios { CommandResult, main_host, read_file, run_command }
 
 fn with_tool(scene: fn()) {
   scenarios.run(main, autostart: false, files: [("taken", "a file")], scene)
@@ -48,5 +48,21 @@ test "a folder that can't be made exits with 1" with scenarios {
   with_tool(() => {
     result = run_command("taken --seed 7")
     expect result.exit_code == 1 and result.stderr.starts_with("socks: \"taken\"")
+  })
+}
+
+const sheet_file = "out/study-7-trial-001.svg"
+const answer_file = "out/study-7-trial-001-answer.svg"
+
+// A run at another grade has left a trial under the same names.
+fn with_old_trial(scene: fn()) {
+  scenarios.run(main, autostart: false, files: [(sheet_file, "old"), (answer_file, "old")], scene)
+}
+
+test "a puzzle isn't replaced if its answer can't be" with scenarios {
+  with_old_trial(() => {
+    main_host().edit_disk(disk => { disk.denied = [answer_file] })
+    expect run_command("out --seed 7 --trials 1").exit_code == 1
+    expect saved(sheet_file) == "old"
   })
 }
