@@ -66,3 +66,15 @@ test "a puzzle isn't replaced if its answer can't be" with scenarios {
     expect saved(sheet_file) == "old"
   })
 }
+
+test "wherever the disk fails, no puzzle is left beside another's answer" with scenarios {
+  set_time_limit(120s)
+  passing = each(0..16)
+  with_old_trial(() => {
+    main_host().edit_disk(disk => { disk.failing_changes = [passing] })
+    result = run_command("out --seed 7 --trials 1")
+    is_sheet_new = saved(sheet_file) != "old"
+    if read_file(answer_file) is some(answer) { expect (answer != "old") == is_sheet_new }
+    if result.exit_code == 0 { expect is_sheet_new and saved(answer_file) != "old" }
+  })
+}
