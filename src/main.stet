@@ -5,7 +5,7 @@ import ./answer_sheet
 import ./grades { Grade }
 import ./pile { SockCount }
 import ./puzzle_sheet
-import ./trial { Plan, TrialNumber }
+import ./trial { Plan, Trial, TrialNumber }
 
 // Saves a study of thread puzzles in FOLDER, as an SVG sheet and an answer sheet for each trial.
 data Options {
@@ -32,10 +32,18 @@ fn save_study(options: Options) {
   for number in options.first..options.first + options.trials {
     prepared = trial.prepare(plan_for(options, seed, number))
     name = "study-{seed}-trial-{number.zero_pad(3)}"
-    io.save("{folder}/{name}.svg", puzzle_sheet.svg(prepared))
-    io.save("{folder}/{name}-answer.svg", answer_sheet.svg(prepared))
+    save_trial(folder, name, prepared)
     Console.print("{name}: {prepared.plan.grade.name}, {prepared.plan.sock_count} socks")
   }
+}
+
+// Another puzzle may have these names. Its answer goes first, so that a run that stops partway
+// can't leave it beside this puzzle.
+fn save_trial(folder: Path, name: Str, prepared: Trial) {
+  answer_path: Path = "{folder}/{name}-answer.svg"
+  io.remove(answer_path)
+  io.save("{folder}/{name}.svg", puzzle_sheet.svg(prepared))
+  io.save(answer_path, answer_sheet.svg(prepared))
 }
 
 fn main() -> u8 {
