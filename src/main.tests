@@ -78,3 +78,13 @@ test "wherever the disk fails, no puzzle is left beside another's answer" with s
     if result.exit_code == 0 { expect is_sheet_new and saved(answer_file) != "old" }
   })
 }
+
+test "of two runs that save one trial at once, both sheets are the same run's" with scenarios {
+  set_time_limit(120s)
+  with_tool(() => {
+    scenarios.check_concurrent(
+      "out --seed 7 --trials 1",
+      "out --seed 7 --trials 1 --grade awkward --socks 5",
+    )
+  })
+}
