@@ -7,6 +7,9 @@
   its own between the socks. The thread enters its first sock above the wool.
 - **Does a hole count toward a demand?** Yes, once, since one of its two passes is on top.
 - **What is "guessing"?** Pencilling something in and following it until it fails. No puzzle needs that.
+- **Should a run replace another puzzle's files?** Files are named by seed and trial number, so a run
+  with the same two replaces them, even at another grade. The alternative is to put the grade and the
+  number of socks in the name.
 
 ## Rules that must always hold
 1. The answer sheet shows a thread that obeys every rule printed on the puzzle.
@@ -16,6 +19,7 @@
 5. Every sock has a hole, and is left half mended while the needle attends to a rival.
 6. The sheet shows the puzzle that was checked, and doesn't give its answer away.
 7. Everything is black on white and fits the page, with squares big enough for a pencil.
+8. A saved puzzle is never beside another puzzle's answer, even if a run fails or two run at once.
 
 ## Other rules that a user would notice
 - Every sheet has at least two socks with a demand, and at least one without. Beyond two, a demand
@@ -25,5 +29,5 @@
 - No two socks on a sheet share a pattern, a complaint or a history. A rival that a note names is a
   sock that it touches. A crowded margin leaves out some histories, but never a demand.
 - Morale depends only on the trial's number. It reaches 0% at trial 13, and stays there.
-- A sheet's footer has the options that make it again. Files are named by seed and trial number, so a
-  run with the same two replaces them, even at another grade.
+- A sheet's footer has the options that make it again.
+- A run that stops partway may leave one puzzle with no answer sheet. Running it again makes both.

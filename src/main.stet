@@ -40,6 +40,7 @@ fn save_study(options: Options) {
 // Another puzzle may have these names. Its answer goes first, so that a run that stops partway
 // can't leave it beside this puzzle.
 fn save_trial(folder: Path, name: Str, prepared: Trial) {
+  _lock = io.lock("{folder}/")  // Another run may be saving under the same names.
   answer_path: Path = "{folder}/{name}-answer.svg"
   io.remove(answer_path)
   io.save("{folder}/{name}.svg", puzzle_sheet.svg(prepared))
