@@ -1,15 +1,21 @@
 # Notes
 
 ## Open questions about the spec
-- **Which squares are "every square"?** Taken as every square of every sock. The socks make one pile
+None.
+
+## Settled by the owner
+- **Which squares are "every square"?** Every square of every sock. The socks make one pile
   with a ragged edge and no gaps inside it, and the graph paper around it is out of play.
 - **Where is the needle, and which side does the thread start on?** The needle has a bare square of
   its own between the socks. The thread enters its first sock above the wool.
 - **Does a hole count toward a demand?** Yes, once, since one of its two passes is on top.
 - **What is "guessing"?** Pencilling something in and following it until it fails. No puzzle needs that.
-- **Should a run replace another puzzle's files?** Files are named by seed and trial number, so a run
-  with the same two replaces them, even at another grade. The alternative is to put the grade and the
-  number of socks in the name.
+- **What earns a grade?** The solver, taking the easiest step first, turns to that grade's deductions
+  at least three times. For routine, that means sides. A person may find a shorter way.
+- **Must a routine puzzle need its demands?** No, they may be just a check.
+- **How long may a puzzle take to make?** There's no bound.
+- **Should a run replace another puzzle's files?** No. Their names have the seed, the trial's number,
+  the grade and the number of socks. Files under the older, shorter names are left alone.
 
 ## Rules that must always hold
 1. The answer sheet shows a thread that obeys every rule printed on the puzzle.
@@ -23,9 +29,7 @@
 
 ## Other rules that a user would notice
 - Every sheet has at least two socks with a demand, and at least one without. Beyond two, a demand
-  is dropped if the puzzle still earns its grade without it. A routine puzzle's two are just a check.
-- A puzzle earns its grade only if the solver, taking the easiest step first, turns to that grade's
-  deductions at least three times. For routine, that means sides. A person may find a shorter way.
+  is dropped if the puzzle still earns its grade without it.
 - No two socks on a sheet share a pattern, a complaint or a history. A rival that a note names is a
   sock that it touches. A crowded margin leaves out some histories, but never a demand.
 - Morale depends only on the trial's number. It reaches 0% at trial 13, and stays there.
