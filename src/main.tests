@@ -7,6 +7,12 @@ fn with_tool(scene: fn()) {
 
 fn saved(path: Str) -> Text { read_file(path) else panic("it wasn't saved") }
 
+fn saved_paths() -> List<Text> {
+  var paths = List<Text>()
+  main_host().edit_disk(disk => { paths = disk.files.keys() })
+  paths.filter(path => path.starts_with("out/")).sorted()
+}
+
 test "a study is saved as numbered sheets, and each says how to make it again" with scenarios {
   with_tool(() => {
     expect run_command("out --seed 7 --trials 2") == CommandResult {
@@ -86,5 +92,17 @@ test "of two runs that save one trial at once, both sheets are the same run's" w
       "out --seed 7 --trials 1",
       "out --seed 7 --trials 1 --grade awkward --socks 5",
     )
+  })
+}
+
+test "a second grade is saved beside the first" with scenarios {
+  set_time_limit(120s)
+  with_tool(() => {
+    expect run_command("out --seed 7 --trials 2 --grade routine").exit_code == 0
+    expect run_command("out --seed 7 --trials 2 --grade awkward") == CommandResult {
+      stdout: "study-7-trial-001: awkward, 6 socks\nstudy-7-trial-002: awkward, 6 socks\n",
+    }
+
+    expect saved_paths().size == 8
   })
 }
