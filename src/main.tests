@@ -106,3 +106,24 @@ test "a second grade is saved beside the first" with scenarios {
     expect saved_paths().size == 8
   })
 }
+
+test "puzzles that differ in any one option keep their own sheets, in either order" with scenarios {
+  set_time_limit(120s)
+  var runs = [
+    "--seed 7 --first 1 --trials 1 --grade routine --socks 5",
+    each(
+      "--seed 1 --first 1 --trials 1 --grade routine --socks 5",
+      "--seed 7 --first 2 --trials 1 --grade routine --socks 5",
+      "--seed 7 --first 1 --trials 1 --grade awkward --socks 5",
+      "--seed 7 --first 1 --trials 1 --grade routine --socks 6",
+    ),
+  ]
+  if each(false, true) { runs.reverse() }
+  with_tool(() => {
+    expect run_command("out {runs[0]}").exit_code == 0
+    earlier = saved_paths().map(path => (path, saved(path)))
+    expect run_command("out {runs[1]}").exit_code == 0
+    expect saved_paths().size == 4
+    for (path, sheet) in earlier { expect saved(path) == sheet }
+  })
+}
