@@ -26,6 +26,8 @@ None.
 6. The sheet shows the puzzle that was checked, and doesn't give its answer away.
 7. Everything is black on white and fits the page, with squares big enough for a pencil.
 8. A saved puzzle is never beside another puzzle's answer, even if a run fails or two run at once.
+9. Making one puzzle never replaces or removes the sheets of one with another seed, number, grade or
+   number of socks.
 
 ## Other rules that a user would notice
 - Every sheet has at least two socks with a demand, and at least one without. Beyond two, a demand

@@ -12,10 +12,11 @@ sheet has the full rules and a worked example.
     tmp/main study --seed 1
     tmp/main study --seed 2 --trials 1 --grade grave --socks 7
 
-The first run saves twelve trials in the folder `study`, as `study-1-trial-001.svg`,
-`study-1-trial-001-answer.svg` and so on. They get harder as the experimenter's morale declines. A
-trial usually takes a second or two to make, and now and then half a minute. Print the sheets from
-a browser, on A4 or US Letter.
+The first run saves twelve trials in the folder `study`, as `study-1-trial-001-routine-5.svg`,
+`study-1-trial-001-routine-5-answer.svg` and so on. Each name has the seed, the trial's number, its
+grade and its number of socks. The trials get harder as the experimenter's morale declines. One
+usually takes a second or two to make, and now and then half a minute. Print the sheets from a
+browser, on A4 or US Letter.
 
 | Option | Meaning | By default |
 |-|-|-|

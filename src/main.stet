@@ -30,10 +30,12 @@ fn save_study(options: Options) {
   folder = options.folder.path()
   io.make_folders(folder)
   for number in options.first..options.first + options.trials {
-    prepared = trial.prepare(plan_for(options, seed, number))
+    plan = plan_for(options, seed, number)
     name = "study-{seed}-trial-{number.zero_pad(3)}"
-    save_trial(folder, name, prepared)
-    Console.print("{name}: {prepared.plan.grade.name}, {prepared.plan.sock_count} socks")
+
+    // The files are named for the whole plan, so that no two puzzles share them.
+    save_trial(folder, "{name}-{plan.grade.name}-{plan.sock_count}", trial.prepare(plan))
+    Console.print("{name}: {plan.grade.name}, {plan.sock_count} socks")
   }
 }
 

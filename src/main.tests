@@ -1,5 +1,5 @@
 // These tests run the real main on a simulated machine. Seed 7 finds its first two puzzles soon.
-import server/scenarios { CommandResult, main_host, read_file, run_command }
+import server/scenarios { CommandResult, main_host, read_file, run_command, write_file }
 
 fn with_tool(scene: fn()) {
   scenarios.run(main, autostart: false, files: [("taken", "a file")], scene)
@@ -19,18 +19,18 @@ test "a study is saved as numbered sheets, and each says how to make it again" w
       stdout: "study-7-trial-001: routine, 5 socks\nstudy-7-trial-002: routine, 5 socks\n",
     }
 
-    sheet = saved("out/study-7-trial-002.svg")
+    sheet = saved("out/study-7-trial-002-routine-5.svg")
     expect sheet.contains(">TRIAL 002<") and sheet.contains(">GRADE 1 OF 4: ROUTINE<")
     expect sheet.count(">Specimen ") >= 5
 
     options = "--seed 7 --first 2 --trials 1 --grade routine --socks 5"
     expect sheet.contains("To replicate: {options}<")
     expect run_command("again {options}").exit_code == 0
-    expect saved("again/study-7-trial-002.svg") == sheet
+    expect saved("again/study-7-trial-002-routine-5.svg") == sheet
 
-    answer = saved("out/study-7-trial-002-answer.svg")
+    answer = saved("out/study-7-trial-002-routine-5-answer.svg")
     expect answer.contains(">TRIAL 002<") and answer.contains("The hardest deduction was SIDES")
-    expect saved("again/study-7-trial-002-answer.svg") == answer
+    expect saved("again/study-7-trial-002-routine-5-answer.svg") == answer
   })
 }
 
@@ -57,10 +57,10 @@ test "a folder that can't be made exits with 1" with scenarios {
   })
 }
 
-const sheet_file = "out/study-7-trial-001.svg"
-const answer_file = "out/study-7-trial-001-answer.svg"
+const sheet_file = "out/study-7-trial-001-routine-5.svg"
+const answer_file = "out/study-7-trial-001-routine-5-answer.svg"
 
-// A run at another grade has left a trial under the same names.
+// Some other puzzle has been left under this trial's names.
 fn with_old_trial(scene: fn()) {
   scenarios.run(main, autostart: false, files: [(sheet_file, "old"), (answer_file, "old")], scene)
 }
@@ -85,7 +85,7 @@ test "wherever the disk fails, no puzzle is left beside another's answer" with s
   })
 }
 
-test "of two runs that save one trial at once, both sheets are the same run's" with scenarios {
+test "two runs at once, at different grades, each save their own sheets" with scenarios {
   set_time_limit(120s)
   with_tool(() => {
     scenarios.check_concurrent(
@@ -103,7 +103,16 @@ test "a second grade is saved beside the first" with scenarios {
       stdout: "study-7-trial-001: awkward, 6 socks\nstudy-7-trial-002: awkward, 6 socks\n",
     }
 
-    expect saved_paths().size == 8
+    expect saved_paths() == [
+      "out/study-7-trial-001-awkward-6-answer.svg",
+      "out/study-7-trial-001-awkward-6.svg",
+      "out/study-7-trial-001-routine-5-answer.svg",
+      "out/study-7-trial-001-routine-5.svg",
+      "out/study-7-trial-002-awkward-6-answer.svg",
+      "out/study-7-trial-002-awkward-6.svg",
+      "out/study-7-trial-002-routine-5-answer.svg",
+      "out/study-7-trial-002-routine-5.svg",
+    ]
   })
 }
 
@@ -125,5 +134,30 @@ test "puzzles that differ in any one option keep their own sheets, in either ord
     expect run_command("out {runs[1]}").exit_code == 0
     expect saved_paths().size == 4
     for (path, sheet) in earlier { expect saved(path) == sheet }
+  })
+}
+
+test "whatever has a name with no grade or number of socks is left alone" with scenarios {
+  inside = each("", "/keep")
+  paths = ["out/study-7-trial-001.svg{inside}", "out/study-7-trial-001-answer.svg{inside}"]
+  with_tool(() => {
+    for path in paths { write_file(path, "old") }
+    expect run_command("out --seed 7 --trials 1")
+      == CommandResult { stdout: "study-7-trial-001: routine, 5 socks\n" }
+    for path in paths { expect saved(path) == "old" }
+  })
+}
+
+test "a full folder under a sheet's name stops that puzzle, and no other" with scenarios {
+  (options, name) = each(
+    ("--trials 1", "study-7-trial-001-routine-5.svg"),
+    ("--trials 1 --grade awkward --socks 5", "study-7-trial-001-awkward-5-answer.svg"),
+  )
+  with_tool(() => {
+    write_file("out/{name}/keep", "x")
+    result = run_command("out --seed 7 {options}")
+    expect result.exit_code == 1 and result.stdout == "" and result.stderr.contains(name)
+    expect run_command("out --seed 7 --trials 1 --socks 6")
+      == CommandResult { stdout: "study-7-trial-001: routine, 6 socks\n" }
   })
 }
