@@ -161,3 +161,14 @@ test "a full folder under a sheet's name stops that puzzle, and no other" with s
       == CommandResult { stdout: "study-7-trial-001: routine, 6 socks\n" }
   })
 }
+
+test "a rerun with no room to write leaves both sheets" with scenarios {
+  with_tool(() => {
+    expect run_command("out --seed 7 --trials 1").exit_code == 0
+    (sheet, answer) = (saved(sheet_file), saved(answer_file))
+    main_host().edit_disk(disk => { disk.free_bytes = 0 })
+    expect run_command("out --seed 7 --trials 1").exit_code == 1
+    expect saved_paths() == [answer_file, sheet_file]
+    expect saved(sheet_file) == sheet and saved(answer_file) == answer
+  })
+}
