@@ -1,4 +1,5 @@
 // These tests run the real main on a simulated machine. Seed 7 finds its first two puzzles soon.
+import system { FakeDisk }
 import server/scenarios { CommandResult, main_host, read_file, run_command, write_file }
 
 fn with_tool(scene: fn()) {
@@ -170,5 +171,80 @@ test "a rerun with no room to write leaves both sheets" with scenarios {
     expect run_command("out --seed 7 --trials 1").exit_code == 1
     expect saved_paths() == [answer_file, sheet_file]
     expect saved(sheet_file) == sheet and saved(answer_file) == answer
+  })
+}
+
+fn first_trial() -> Trial {
+  trial.prepare(Plan { seed: 7, number: 1, grade: :routine, sock_count: 5 })
+}
+
+// What's under one of a trial's names: nothing, just what the run would save, or something else.
+type Holding = nothing | own | other
+
+// The numbers are how many calls or changes get through first.
+type Mishap = no_room | failed_call(Int) | power_cut(Int)
+
+// Saves a trial over what its puzzle's and its answer's names hold, and checks what's left. Returns
+// whether the save succeeded.
+fn check_saving(prepared: Trial, earlier: [Holding], mishap: Mishap) -> Bool {
+  sheets = [(sheet_file, puzzle_sheet.svg(prepared)), (answer_file, answer_sheet.svg(prepared))]
+  with Fs, Disk, FileInfo, FileControl = FakeDisk.new() {
+    io.make_folders("out")
+    for at, (path, svg) in sheets {
+      match earlier[at] {
+        :nothing => {}
+        :own => Fs.write_file(path, svg)
+        :other => Fs.write_file(path, svg.replace("--seed 7", "--seed 8"))  // It's the same size.
+      }
+    }
+
+    io.sync_tree("out")
+    match mishap {
+      :no_room => Fs.free_bytes = 0
+      :failed_call(passing) => Fs.failing_calls = [passing]
+      :power_cut(passing) => Disk.power_loss_after = passing
+    }
+
+    var is_saved = true
+    save_trial("out", "study-7-trial-001-routine-5", prepared) catch _ { is_saved = false }
+    if mishap is :power_cut(passing) { Disk.restart(passing) }
+
+    left = sheets.map(((path, svg)) => {
+      contents = Fs.files.get(path) else return Holding.nothing
+      if contents == svg.bytes { Holding.own } else { Holding.other }
+    })
+
+    for at in 0..2 {
+      if is_saved or earlier[at] is :own { expect left[at] is :own }
+    }
+
+    // A wrong pair remains only if it was there already, and the run stopped before it could be
+    // parted.
+    if left.has(:own) and left.has(:other) { expect left == earlier and mishap is not :no_room }
+    is_saved
+  }
+}
+
+test "wherever a save fails, the trial's own sheets survive, and aren't paired with others" {
+  set_time_limit(120s)
+  prepared = first_trial()
+  earlier = [each(Holding.all), each(Holding.all)]
+  expect not check_saving(prepared, earlier, :no_room)
+  for passing in 0..=100 {
+    for mishap in [Mishap.failed_call(passing), :power_cut(passing)] {
+      // The last mishap comes too late, so every step has had one.
+      expect check_saving(prepared, earlier, mishap) or passing < 100
+    }
+  }
+}
+
+test "two runs of one command take turns, even if one of them fails" with scenarios {
+  set_time_limit(120s)
+  prepared = first_trial()
+  room = puzzle_sheet.svg(prepared).size + answer_sheet.svg(prepared).size
+  with_tool(() => {
+    // There's room for two sheets, and not for a third, so whichever run is second fails.
+    main_host().edit_disk(disk => { disk.free_bytes = room })
+    scenarios.check_concurrent("out --seed 7 --trials 1", "out --seed 7 --trials 1")
   })
 }
