@@ -28,6 +28,7 @@ None.
 8. A saved puzzle is never beside another puzzle's answer, even if a run fails or two run at once.
 9. Making one puzzle never replaces or removes the sheets of one with another seed, number, grade or
    number of socks.
+10. Running the same command again never costs me a sheet that it made before, even if it fails.
 
 ## Other rules that a user would notice
 - Every sheet has at least two socks with a demand, and at least one without. Beyond two, a demand
@@ -36,4 +37,7 @@ None.
   sock that it touches. A crowded margin leaves out some histories, but never a demand.
 - Morale depends only on the trial's number. It reaches 0% at trial 13, and stays there.
 - A sheet's footer has the options that make it again.
-- A run that stops partway may leave one puzzle with no answer sheet. Running it again makes both.
+- A file that already holds just what a run would save survives, wherever the run fails. Anything
+  else under a trial's two names is replaced. If a file can't be read to tell which, the run fails.
+- A rerun always writes the puzzle again, so it fails if there's no room, even when both sheets are right.
+- A run that stops partway may leave one of a trial's sheets without the other. Running it again makes both.

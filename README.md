@@ -80,7 +80,8 @@ states them. They cover the calls that return, and stop short of the SVG.
 
   The scripts hold a copy of the printed rules and methods, and fail if the sheet's words change.
   That their code means what those words say is for a reader to judge.
-- That neither a failing disk nor two runs at once leave a puzzle beside another's answer.
+- Saving (src/main.tests). One puzzle doesn't replace another. A full or failing disk, a power cut
+  and two runs at once neither cost a sheet that was right, nor put a puzzle beside another's answer.
 - That a puzzle is always found: the maker tries new piles until one works.
 
 How hard each grade feels to a person hasn't been tested.

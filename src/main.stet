@@ -39,14 +39,28 @@ fn save_study(options: Options) {
   }
 }
 
-// Another puzzle may have these names. Its answer goes first, so that a run that stops partway
-// can't leave it beside this puzzle.
+// Wherever this stops, a sheet that was right is still there. Anything else under these names may
+// be another puzzle's, so it goes before it could be left beside one of this trial's sheets.
 fn save_trial(folder: Path, name: Str, prepared: Trial) {
-  _lock = io.lock("{folder}/")  // Another run may be saving under the same names.
+  (sheet, answer) = (puzzle_sheet.svg(prepared), answer_sheet.svg(prepared))
+  sheet_path: Path = "{folder}/{name}.svg"
   answer_path: Path = "{folder}/{name}-answer.svg"
-  io.remove(answer_path)
-  io.save("{folder}/{name}.svg", puzzle_sheet.svg(prepared))
-  io.save(answer_path, answer_sheet.svg(prepared))
+
+  _lock = io.lock("{folder}/")  // Another run may be saving under the same names.
+  if file_holds(answer_path, answer) {
+    if not file_holds(sheet_path, sheet) { io.remove(sheet_path) }
+    io.save(sheet_path, sheet)
+  } else {
+    io.remove(answer_path)
+    io.save(sheet_path, sheet)
+    io.save(answer_path, answer)
+  }
+}
+
+// Fails if it can't tell, since a file that can't be read may still be a good sheet.
+fn file_holds(path: Path, svg: Str) -> Bool {
+  found = io.stat_no_follow(path) else return false
+  found.kind is :file and found.size == svg.size and io.read(path) == svg.bytes
 }
 
 fn main() -> u8 {

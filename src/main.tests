@@ -229,7 +229,9 @@ test "wherever a save fails, the trial's own sheets survive, and aren't paired w
   set_time_limit(120s)
   prepared = first_trial()
   earlier = [each(Holding.all), each(Holding.all)]
-  expect not check_saving(prepared, earlier, :no_room)
+
+  // Removing a wrong puzzle from beside the right answer makes just enough room for the right one.
+  expect check_saving(prepared, earlier, :no_room) == (earlier == [:other, :own])
   for passing in 0..=100 {
     for mishap in [Mishap.failed_call(passing), :power_cut(passing)] {
       // The last mishap comes too late, so every step has had one.
