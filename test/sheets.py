@@ -258,4 +258,5 @@ def main():
         check_trial(answer_path)
 
 
-main()
+if __name__ == "__main__":
+    main()
