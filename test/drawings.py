@@ -10,10 +10,11 @@ import xml.etree.ElementTree as ElementTree
 from pathlib import Path
 
 import ink
-from sheets import SVG, of_class
+from sheets import SVG, numbers, of_class
 
 CLEAR_WHITE = 5  # That's half a millimeter, on a puzzle's smallest squares.
 THREAD = ("above", "beneath", "lead", "eyelet", "clearing")
+PLACES = ("heel", "sole of toe", "top of toe", "back of cuff", "front of cuff")
 
 
 def is_white_over(mark, center, radius):
@@ -34,17 +35,48 @@ def check_holes(marks):
         assert showing == ["hole"], f"{showing} run together at {hole.origin}"
 
 
+def check_outlines(marks):
+    """No white is painted over a sock's outline, but for the ring where the thread crosses it."""
+    outlines = []
+    for mark in marks:
+        if mark.name == "sock":
+            outlines += [(point, mark.half_width) for line in mark.lines for point in line]
+        elif mark.is_white and mark.name != "eyelet":
+            for line in mark.lines:
+                center = ink.middle(line)
+                radius = ink.farthest(mark._replace(lines=[line]), center)
+                is_apart = all(abs(point - center) >= radius + half for point, half in outlines)
+                assert is_apart, f"an outline is broken near {center}"
+
+
+def worn_places(graph):
+    """Yields the heels, toes and cuffs that have a hole."""
+    holes = {complex(*numbers(hole.get("transform"))) for hole in of_class(graph, "hole")}
+    for specimen in of_class(graph, "specimen"):
+        [outline] = ink.trace(of_class(specimen, "sock")[0].get("d"))
+        last = 2 * ink.middle(outline) - (50 + 50j)
+        toe, cuff = round(last.real), round(last.imag)
+        for place, center in zip(PLACES, [(50, 50), (toe, 50), (toe, 150), (50, cuff), (150, cuff)]):
+            if ink.transformed(complex(*center), specimen[0].get("transform")) in holes:
+                yield place
+
+
 def main():
     folder = Path(sys.argv[1] if len(sys.argv) > 1 else "study")
     if len(sys.argv) == 1:
-        for options in ("--seed 1 --trials 1",):
+        for options in ("--seed 1 --trials 4", "--seed 2 --trials 4 --grade routine --socks 9"):
             subprocess.run([os.environ["PROGRAM"], folder, *options.split()], check=True)
+    places = set()
     for path in sorted(folder.glob("*.svg")):
         print("checking", path.name, flush=True)
         page = ElementTree.parse(path).getroot()
         for graph in of_class(page, "graph"):
             marks = list(ink.marks(graph, page.find(SVG + "style").text))
             check_holes(marks)
+            check_outlines(marks)
+            places.update(worn_places(graph))
+    if len(sys.argv) == 1:
+        assert places == set(PLACES), "some place never had a hole"
 
 
 main()
