@@ -35,6 +35,8 @@ None.
   is dropped if the puzzle still earns its grade without it.
 - No two socks on a sheet share a pattern, a complaint or a history. A rival that a note names is a
   sock that it touches. A crowded margin leaves out some histories, but never a demand.
+- A hole has clear white between it and a sock's hatching, ribs and outline, on both sheets. The
+  hatching and ribs give way to it, and the outline stays unbroken.
 - Morale depends only on the trial's number. It reaches 0% at trial 13, and stays there.
 - A sheet's footer has the options that make it again.
 - A file that already holds just what a run would save survives, wherever the run fails. Anything

@@ -80,6 +80,9 @@ states them. They cover the calls that return, and stop short of the SVG.
 
   The scripts hold a copy of the printed rules and methods, and fail if the sheet's words change.
   That their code means what those words say is for a reader to judge.
+- The ink. test/drawings.py measures the figures of 8 trials, and checks that:
+  - nothing but thread comes within a twentieth of a square of a hole, even on a heel, toe or cuff
+  - a sock's outline is unbroken, but for the rings where the thread crosses it
 - Saving (src/main.tests). One puzzle doesn't replace another. A full or failing disk, a power cut
   and two runs at once neither cost a sheet that was right, nor put a puzzle beside another's answer.
 - That a puzzle is always found: the maker tries new piles until one works.

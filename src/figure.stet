@@ -83,12 +83,13 @@ fn corner(sock: Sock, along_foot: Int, up_leg: Int) -> (Int, Int) {
   )
 }
 
+// The heel and the toe are as round as they can be without cutting into the white around a hole.
 fn outline(sock: Sock) -> Text {
   cuff = sock.cut.leg * square - inset
   toe = sock.cut.foot * square - inset
   front = 2 * square - inset
-  back_and_sole = "M{inset} {cuff}V80Q{inset} {inset} 80 {inset}H{toe - 72}"
-  toe_cap = "C{toe - 14} {inset} {toe} 45 {toe} 100C{toe} 155 {toe - 14} {front} {toe - 72} {front}"
+  back_and_sole = "M{inset} {cuff}V70Q{inset} {inset} 70 {inset}H{toe - 72}"
+  toe_cap = "C{toe - 6} {inset} {toe} 32 {toe} 100C{toe} 168 {toe - 6} {front} {toe - 72} {front}"
   instep = "H{front + 16}Q{front} {front} {front} {front + 16}V{cuff}Z"
   back_and_sole + toe_cap + instep
 }
@@ -105,8 +106,8 @@ fn trimmings(sock: Sock) -> Html {
   var ribs = "M{inset} {cuff - 20}H{2 * square - inset}"
   for x in 16..190 by 12 { ribs.add("M{x} {cuff}v-20") }
 
-  heel = "M14 90V82Q14 14 82 14H90"
-  toe_cap = "M{toe - 62} 15C{toe - 19} 17 {toe - 9} 52 {toe - 9} 100S{toe - 19} 183 {toe - 62} 185"
+  heel = "M14 90V72Q14 14 72 14H90"
+  toe_cap = "M{toe - 62} 14C{toe - 14} 16 {toe - 9} 41 {toe - 9} 100S{toe - 14} 184 {toe - 62} 186"
   "<path class='ribs' d='{ribs}'/><path class='hatching' d='{heel}{toe_cap}'/>"
 }
 
@@ -142,15 +143,19 @@ pub fn motif(at: (Int, Int), knit: Knit) -> Html {
   "<g transform='translate({at.0} {at.1})'><circle class='blank' r='22'/><path class='motif' d='{knit.outline}'/></g>"
 }
 
-const hole_rim = "M27 0Q23 6 22 12Q17 17 14 24Q6 24 0 26Q-6 22-12 21Q-17 17-23 14Q-25 7-28 0"
-  + "Q-24-6-22-12Q-17-17-14-23Q-6-23 0-24Q6-23 14-23Q17-17 23-13Q24-6 27 0Z"
+const hole_rim = "M24 0Q20 5 19 11Q15 15 12 21Q5 21 0 23Q-5 19-11 18Q-15 15-20 12Q-22 6-24 0"
+  + "Q-21-5-19-11Q-15-15-12-20Q-5-20 0-22Q5-20 12-20Q15-15 20-11Q21-5 24 0Z"
 
-const loose_ends = "M27 0L32 2M22 12L29 15M14 24L17 29M0 26L-2 31M-12 21L-18 27M-23 13L-28 18"
-  + "M-28 0L-33 0M-22-12L-27-19M-14-23L-15-30M0-24L-1-29M14-23L18-30M23-13L29-14"
+const loose_ends = "M24 0L29 2M19 11L26 14M12 21L15 26M0 23L-2 28M-11 18L-16 24M-20 12L-25 16"
+  + "M-24 0L-30 0M-19-11L-24-17M-12-20L-13-27M0-22L-1-27M12-20L15-26M20-11L26-13"
 
-// A frayed ring, left empty inside for the pencil.
+// A frayed ring, left empty inside for the pencil. A white disk clears any hatching from around it.
 pub fn hole(at: (Int, Int)) -> Html {
-  "<path class='hole' transform='translate({at.0} {at.1})' d='{hole_rim}{loose_ends}'/>\n"
+  """
+    <circle class='blank' cx='{at.0}' cy='{at.1}' r='38'/>
+    <path class='hole' transform='translate({at.0} {at.1})' d='{hole_rim}{loose_ends}'/>
+
+    """
 }
 
 // It lies corner to corner, which leaves all four exits of its square clear.
