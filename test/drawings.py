@@ -49,6 +49,16 @@ def check_outlines(marks):
                 assert is_apart, f"an outline is broken near {center}"
 
 
+def check_rings(marks):
+    """The answer's key gives a small ring a meaning, so no pattern may have one."""
+    for motif in (mark for mark in marks if mark.name == "motif"):
+        for line in motif.lines:
+            center = ink.middle(line)
+            radii = [abs(point - center) for point in line]
+            is_ring = min(radii) > 0.8 * max(radii) and ink.nearest(motif, center) > 0
+            assert not is_ring, f"the pattern at {motif.origin} has a ring"
+
+
 def worn_places(graph):
     """Yields the heels, toes and cuffs that have a hole."""
     holes = {complex(*numbers(hole.get("transform"))) for hole in of_class(graph, "hole")}
@@ -74,6 +84,7 @@ def main():
             marks = list(ink.marks(graph, page.find(SVG + "style").text))
             check_holes(marks)
             check_outlines(marks)
+            check_rings(marks)
             places.update(worn_places(graph))
     if len(sys.argv) == 1:
         assert places == set(PLACES), "some place never had a hole"
