@@ -13,6 +13,7 @@ import ink
 from sheets import SVG, numbers, of_class
 
 CLEAR_WHITE = 5  # That's half a millimeter, on a puzzle's smallest squares.
+UNLIKE = 0.3  # Shapes are alike if they never part by more than this much of their radius.
 THREAD = ("above", "beneath", "lead", "eyelet", "clearing")
 PLACES = ("heel", "sole of toe", "top of toe", "back of cuff", "front of cuff")
 
@@ -59,6 +60,14 @@ def check_rings(marks):
             assert not is_ring, f"the pattern at {motif.origin} has a ring"
 
 
+def check_lookalikes(symbols, patterns):
+    """At whatever size it's drawn, no pattern has the shape of a ring, a hole or the knot."""
+    for name in ("eyelet", "hole", "bow"):
+        for pattern in patterns:
+            assert ink.difference(ink.trace(pattern), symbols[name].lines) > UNLIKE, \
+                f"the pattern {pattern} looks like the {name}"
+
+
 def worn_places(graph):
     """Yields the heels, toes and cuffs that have a hole."""
     holes = {complex(*numbers(hole.get("transform"))) for hole in of_class(graph, "hole")}
@@ -76,7 +85,7 @@ def main():
     if len(sys.argv) == 1:
         for options in ("--seed 1 --trials 4", "--seed 2 --trials 4 --grade routine --socks 9"):
             subprocess.run([os.environ["PROGRAM"], folder, *options.split()], check=True)
-    places = set()
+    places, patterns, symbols = set(), set(), {}
     for path in sorted(folder.glob("*.svg")):
         print("checking", path.name, flush=True)
         page = ElementTree.parse(path).getroot()
@@ -86,8 +95,12 @@ def main():
             check_outlines(marks)
             check_rings(marks)
             places.update(worn_places(graph))
+            patterns.update(motif.get("d") for motif in of_class(graph, "motif"))
+            symbols.update((mark.name, mark) for mark in marks)
+    check_lookalikes(symbols, patterns)
     if len(sys.argv) == 1:
         assert places == set(PLACES), "some place never had a hole"
+        assert len(patterns) == 12, "some pattern was never drawn"
 
 
 main()

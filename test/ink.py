@@ -120,3 +120,16 @@ def farthest(mark, point):
 def middle(line):
     xs, ys = [point.real for point in line], [point.imag for point in line]
     return complex(min(xs) + max(xs), min(ys) + max(ys)) / 2
+
+
+def difference(*shapes):
+    """How far either of two sets of lines strays from the other, when both have a radius of 1."""
+    def resized(lines):
+        points = [point for line in lines for point in line]
+        center = middle(points)
+        radius = max(abs(point - center) for point in points)
+        return [(point - center) / radius for point in points]
+
+    first, second = map(resized, shapes)
+    return max(min(abs(point - other) for other in others)
+               for points, others in ((first, second), (second, first)) for point in points)
