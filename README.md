@@ -83,6 +83,7 @@ states them. They cover the calls that return, and stop short of the SVG.
 - The ink. test/drawings.py measures the figures of 8 trials, and checks that:
   - nothing but thread comes within a twentieth of a square of a hole, even on a heel, toe or cuff
   - a sock's outline is unbroken, but for the rings where the thread crosses it
+  - none of the 12 patterns has a ring in it, or is close in shape to a hole or the knot
 - Saving (src/main.tests). One puzzle doesn't replace another. A full or failing disk, a power cut
   and two runs at once neither cost a sheet that was right, nor put a puzzle beside another's answer.
 - That a puzzle is always found: the maker tries new piles until one works.

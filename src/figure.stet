@@ -140,7 +140,7 @@ fn pattern(sock: Sock, knit: Knit) -> Html {
 }
 
 pub fn motif(at: (Int, Int), knit: Knit) -> Html {
-  "<g transform='translate({at.0} {at.1})'><circle class='blank' r='22'/><path class='motif' d='{knit.outline}'/></g>"
+  "<g transform='translate({at.0} {at.1})'><circle class='blank' r='22'/><path class='motif' stroke-width='{knit.pen}' d='{knit.outline}'/></g>"
 }
 
 const hole_rim = "M24 0Q20 5 19 11Q15 15 12 21Q5 21 0 23Q-5 19-11 18Q-15 15-20 12Q-22 6-24 0"

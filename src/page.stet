@@ -24,7 +24,6 @@ const style: Html = """
   .sock \{ stroke-width: 4.5 }
   .ribs \{ stroke-width: 1.5 }
   .hatching \{ stroke-width: 17; stroke-dasharray: 1.5 6; stroke-linecap: butt }
-  .motif \{ stroke-width: 2 }
   .hole \{ fill: #fff; stroke-width: 3.5 }
   .bow \{ stroke-width: 4.5 }
   .above \{ stroke-width: 11 }

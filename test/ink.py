@@ -103,6 +103,7 @@ def marks(parent, style, transforms=""):
         elif tag != "text" and name not in ("fine", "coarse"):
             rules = " ".join(re.findall(rf"\.{name}\b[^{{]*{{(.*?)}}", style))
             [width] = re.findall(rf"stroke-width: ({NUMBER})", rules) or [0]
+            width = element.get("stroke-width", width)
             origin, right, down = (transformed(point, placed) for point in (0j, 1 + 0j, 1j))
             lines = [[origin + point.real * (right - origin) + point.imag * (down - origin)
                       for point in line] for line in shape(tag, element)]
