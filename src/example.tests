@@ -15,3 +15,11 @@ test "the example does what its caption says" {
   expect visits[1..] == [(1, :above), (2, :beneath), (0, :above), (1, :beneath)]
   expect rules.stitched_on_top(puzzle(), thread(), 1) == 6
 }
+
+test "the caption follows the thread, and explains the 6" {
+  words = caption.replace("\n", " ")
+  expect words.contains("6 squares that B demands, counting the hole")
+  expect words.ends_with(
+    "beneath in C, above in A, then beneath in B, across the hole to the knot."
+  )
+}
