@@ -1,4 +1,5 @@
 import ./deduce
+import ./figure
 import ./rules { Side }
 
 test "the example needs only routine deductions" {
@@ -14,6 +15,20 @@ test "the example does what its caption says" {
   visits.dedup()
   expect visits[1..] == [(1, :above), (2, :beneath), (0, :above), (1, :beneath)]
   expect rules.stitched_on_top(puzzle(), thread(), 1) == 6
+
+  // It gives each visit's side and then its sock, in the thread's order.
+  words = caption.words().map(word => word.trim_chars(ascii_set(",.")))
+  var told = List<Text>()
+  for index, word in words {
+    if Side.from_name(word) is not none { told.push(word) }
+    if word == "in" { told.push(words[index + 1]) }
+  }
+
+  drawn = visits[1..].map(((sock, side)) => {
+    "{side.name} {figure.letter(sock else panic("only the needle has no sock"))}"
+  })
+
+  expect told.join(" ") == drawn.join(" ")
 }
 
 test "the caption follows the thread, and explains the 6" {
