@@ -38,6 +38,7 @@ None.
 - A hole has clear white between it and a sock's hatching, ribs and outline, on both sheets. The
   hatching and ribs give way to it, and the outline stays unbroken.
 - No pattern looks like a hole, the knot, or the small ring where the needle changes socks.
+- The worked example's caption follows its thread in order, and explains its demand.
 - Morale depends only on the trial's number. It reaches 0% at trial 13, and stays there.
 - A sheet's footer has the options that make it again.
 - A file that already holds just what a run would save survives, wherever the run fails. Anything

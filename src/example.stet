@@ -35,6 +35,6 @@ pub fn thread() -> List<Spot> {
 fn at(x: Int, y: Int) -> Spot { y * grid.span + x }
 
 pub const caption = """
-  B gets its 6 above, hole included, and is left half mended. One rival would send the thread back
-  above, so it sees two: C (beneath), then A (above). It crosses B's hole beneath.
+  From the needle, the thread runs above the wool in B for the 6 squares that B demands, counting
+  the hole. It goes beneath in C, above in A, then beneath in B, across the hole to the knot.
   """
