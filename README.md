@@ -73,13 +73,15 @@ states them. They cover the calls that return, and stop short of the SVG.
 - The sheets. test/sheets.py reads 16 trials back from the built program's SVG, and checks that:
   - its own search, by the printed rules, finds the answer sheet's thread and no other
   - the printed methods finish the puzzle, and need just the printed grade and the deduction that the
-    conclusion names (test/methods.py). The counts under USES get no second opinion
+    conclusion names (test/methods.py)
   - each demand in the margin is the number on its sock, each finding is true of the drawn thread,
     each rival is a sock that touches, and no pattern, complaint or history is shared (test/margins.py)
   - the puzzle shows no thread, the ink is black, and text stays on the page and doesn't overlap
 
   The scripts hold a copy of the printed rules and methods, and fail if the sheet's words change.
   That their code means what those words say is for a reader to judge.
+- That the counts under USES are the solver's, on trials that between them use every deduction
+  (src/answer_sheet.tests).
 - The ink. test/drawings.py measures the figures of 8 trials, and checks that:
   - nothing but thread comes within a twentieth of a square of a hole, even on a heel, toe or cuff
   - a sock's outline is unbroken, but for the rings where the thread crosses it
