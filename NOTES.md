@@ -24,11 +24,18 @@ None.
 4. The grade names the hardest deduction that I need: no easier ones will do, and I need no harder.
 5. Every sock has a hole, and is left half mended while the needle attends to a rival.
 6. The sheet shows the puzzle that was checked, and doesn't give its answer away.
-7. Everything is black on white and fits the page, with squares big enough for a pencil.
+7. Everything is black on white and fits the page, with squares big enough for a pencil. A hint
+   page's picture needs no room for a pencil, but none of that page's type is smaller than its footer's.
 8. A saved puzzle is never beside another puzzle's answer, even if a run fails or two run at once.
+   Nor does a run with `--hints` newly pair a trial's sheets with another puzzle's hint pages.
 9. Making one puzzle never replaces or removes the sheets of one with another seed, number, grade or
    number of socks.
-10. Running the same command again never costs me a sheet that it made before, even if it fails.
+10. Running the same command again never costs me a sheet or a hint page that it made before, even
+    if it fails.
+11. Every hint, and its reason, is true, and follows by the deduction that it names from the puzzle,
+    EXITS and the hints before it.
+12. EXITS and the hints together finish the puzzle.
+13. A hint page's picture shows nothing that isn't yet known before its first hint.
 
 ## Other rules that a user would notice
 - Every sheet has at least two socks with a demand, and at least one without. Beyond two, a demand
@@ -42,6 +49,20 @@ None.
 - Morale depends only on the trial's number. It reaches 0% at trial 13, and stays there.
 - A sheet's footer has the options that make it again.
 - A file that already holds just what a run would save survives, wherever the run fails. Anything
-  else under a trial's two names is replaced. If a file can't be read to tell which, the run fails.
+  else under a name that it saves to is replaced. If a file can't be read to tell which, the run fails.
 - A rerun always writes the puzzle again, so it fails if there's no room, even when both sheets are right.
 - A run that stops partway may leave one of a trial's sheets without the other. Running it again makes both.
+- `--hints` changes neither the puzzle nor the answer sheet. A run without it never touches hint
+  pages, and one with it leaves alone those that are numbered past the trial's last.
+- Wrong hint pages are removed before the sheets are saved, and new ones are saved last. So a page
+  that can't be removed stops the whole trial, and a failed run may leave sheets without their hints.
+- There's one hint for each of the solver's steps other than EXITS, in its order, twelve to a page.
+- A nudge has just the hint's number, its deduction and one square. The picture, its key and the
+  methods are on the nudges' side of the fold, so they can be read while the right parts are hidden.
+- No hint gives the needle's square a side. One that gave a side at a hole would say "across" or
+  "down", but none has to, since EXITS threads every hole before the first hint.
+- What a hint says that a sock still needs comes after its holes and its squares known to be above.
+- If a fork's own square is the needle's, or its side is known already, the hint gives a neighbor's.
+- A hint page's picture crosses only the steps that hints ruled out, and not those that EXITS closed.
+  It leaves out the socks' patterns. If an earlier FORKS only tied two sides together, it marks that
+  on one of the fork's exits, until thread or known sides show it.
