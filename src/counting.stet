@@ -1,7 +1,6 @@
-// The deductions that come from a sock's demand. Each settles one square's side, and returns where.
+// The deductions that come from a sock's demand. Each settles one pass's side, and returns it.
 import ./board { Demand }
 import ./course { Course }
-import ./grid { Spot }
 import ./pencil { PassId, Pencil }
 import ./ties { Ties }
 
@@ -54,7 +53,7 @@ fn shortfall(pencil: Pencil, demand: Demand, grouped_by: Ties) -> Shortfall {
 }
 
 // A stretch that would overshoot the demand is beneath, and one that it can't do without is above.
-pub fn tally(edit pencil: Pencil, demands: [Demand]) -> Spot? {
+pub fn tally(edit pencil: Pencil, demands: [Demand]) -> PassId? {
   claim every course: Course {
     if (old pencil).fits(course) and course.meets(demands) { pencil.fits(course) }
   }
@@ -65,14 +64,14 @@ pub fn tally(edit pencil: Pencil, demands: [Demand]) -> Spot? {
     stretch = left.groups.first_where(each => each.if_above > min(left.wanted, spare)) else continue
     proof share_is_bounded(left.groups, stretch)
     pencil.set_side(stretch.first, if stretch.if_above > left.wanted { :beneath } else { :above })
-    return pencil.passes[stretch.first].spot
+    return stretch.first
   }
 
   none
 }
 
 // A group lies one way if no choice of sides for the others would otherwise add up to the demand.
-pub fn sums(edit pencil: Pencil, demands: [Demand]) -> Spot? {
+pub fn sums(edit pencil: Pencil, demands: [Demand]) -> PassId? {
   claim every course: Course {
     if (old pencil).fits(course) and course.meets(demands) { pencil.fits(course) }
   }
@@ -85,7 +84,7 @@ pub fn sums(edit pencil: Pencil, demands: [Demand]) -> Spot? {
       if can_be_above == others.has(left.wanted - group.if_beneath) { continue }
 
       pencil.set_side(group.first, if can_be_above { :above } else { :beneath })
-      return pencil.passes[group.first].spot
+      return group.first
     }
   }
 

@@ -11,8 +11,11 @@ import ./ties { Standing }
 
 part proofs/deduce
 
+// What a deduction was about: the link that it ruled out, or else the pass where it was made.
+pub type Subject = link(LinkId) | pass(PassId)
+
 // One deduction: where it was made, and how many links were still undecided after it.
-pub data Step { technique: Technique, spot: Spot, open_links: Int }
+pub data Step { technique: Technique, subject: Subject, spot: Spot, open_links: Int }
 
 pub data Working { pencil: Pencil, steps: List<Step> }
 
@@ -48,20 +51,30 @@ pub fn solve(board: Board, grade: Grade) -> Working {
   Working { pencil, steps }
 }
 
-fn easiest_step(edit pencil: Pencil, board: Board, grade: Grade) -> Step? {
+pub fn easiest_step(edit pencil: Pencil, board: Board, grade: Grade) -> Step? {
   claim if result is some(step) { grade.allows(step.technique) }
 
   for technique in Technique.all {
     if not grade.allows(technique) { continue }
-    spot = apply(technique, edit pencil, board) else continue
-    return Step { technique, spot, open_links: pencil.open_links }
+    subject = apply(technique, edit pencil, board) else continue
+    pass = match subject {
+      :link(id) => pencil.links[id].from
+      :pass(id) => id
+    }
+
+    return Step {
+      technique,
+      subject,
+      spot: pencil.passes[pass].spot,
+      open_links: pencil.open_links,
+    }
   }
 
   none
 }
 
-// Makes one deduction of this kind, and returns where, or none if there's none to make.
-fn apply(technique: Technique, edit pencil: Pencil, board: Board) -> Spot? {
+// Makes one deduction of this kind, and returns its subject, or none if there's none to make.
+fn apply(technique: Technique, edit pencil: Pencil, board: Board) -> Subject? {
   claim every course: Course {
     if (old pencil).fits(course) and course.meets(board.demands) { pencil.fits(course) }
   }
@@ -72,19 +85,20 @@ fn apply(technique: Technique, edit pencil: Pencil, board: Board) -> Spot? {
     :sides => rule_out_first(edit pencil, (seen, link) => {
       seen.would_clash(link) and seen.side(link.from) is not none
     })
-    :tally => counting.tally(edit pencil, board.demands)
+    :tally => :pass(try counting.tally(edit pencil, board.demands))
     :rivals => rule_out_first(edit pencil, (seen, link) => seen.would_clash(link))
-    :sums => counting.sums(edit pencil, board.demands)
+    :sums => :pass(try counting.sums(edit pencil, board.demands))
     :forks => settle_fork(edit pencil)
   }
 }
 
 // A square that has all its thread takes no more, and one with just enough exits uses them all.
-fn settle_exits(edit pencil: Pencil) -> Spot? {
+fn settle_exits(edit pencil: Pencil) -> Subject? {
   claim pencil.is_as_true_as(old pencil)
 
   loop {
-    pass = copy pencil.passes[try pencil.next_changed()]
+    changed = try pencil.next_changed()
+    pass = copy pencil.passes[changed]
     if pass.open == 0 or (pass.needed != 0 and pass.needed != pass.open) { continue }
 
     for slot in pass.links {
@@ -101,19 +115,19 @@ fn settle_exits(edit pencil: Pencil) -> Spot? {
       if pass.needed == 0 { pencil.rule_out(id) } else { pencil.draw(id) }
     }
 
-    return pass.spot
+    return :pass(changed)
   }
 }
 
-fn rule_out_first(edit pencil: Pencil, is_impossible: fn(Pencil, Link) -> Bool) -> Spot? {
+fn rule_out_first(edit pencil: Pencil, is_impossible: fn(Pencil, Link) -> Bool) -> Subject? {
   id = try pencil.links.find_where(link => link.mark is :open and is_impossible(pencil, link))
   pencil.rule_out(id)
-  pencil.passes[pencil.links[id].from].spot
+  :link(id)
 }
 
 // Where a square has a choice of exits, but can't avoid all those that put it on one side, it's on
 // that side.
-fn settle_fork(edit pencil: Pencil) -> Spot? {
+fn settle_fork(edit pencil: Pencil) -> Subject? {
   claim pencil.is_as_true_as(old pencil)
 
   for id in 0..pencil.passes.size {
@@ -127,7 +141,7 @@ fn settle_fork(edit pencil: Pencil) -> Spot? {
     }) else continue
 
     pencil.tie_sides(id, unavoidable.leader, unavoidable.is_flipped)
-    return pass.spot
+    return :pass(id)
   }
 
   none

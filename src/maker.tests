@@ -63,7 +63,13 @@ test "steps with no progress on the thread between them are one impasse" {
     (:tally, 5),
     (:forks, 5),
   ]
-  steps = taken.map(((technique, open_links)) => Step { technique, spot: 0, open_links })
+  steps = taken.map(((technique, open_links)) => Step {
+    technique,
+    subject: :pass(0),
+    spot: 0,
+    open_links,
+  })
+
   working = Working { pencil: Pencil(board_of("*a", (1, 0))), steps }
   expect Grade.all.map(grade => impasses(working, grade)) == [1, 2, 0, 2]
 }

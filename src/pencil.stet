@@ -44,7 +44,7 @@ pub type Pencil {
   // knot too soon counts as closing a loop.
   pieces: Ties,
   links_to_draw: Int,
-  needle: PassId,
+  pub readonly needle: PassId,
   // Passes whose links have changed since `next_changed` last returned them.
   changed: List<PassId>,
 }
@@ -242,6 +242,11 @@ pub fn Pencil.next_changed(edit self) -> PassId? {
   }
 
   @changed.pop()
+}
+
+// A pass's links that have this mark.
+pub fn Pencil.exits(self, pass: PassId, mark: Mark) -> List<LinkId> {
+  @passes[pass].links.filter_map(slot => slot).filter(id => @links[id].mark == mark)
 }
 
 pub fn Pencil.is_finished(self) -> Bool { @open_links == 0 }

@@ -87,6 +87,15 @@ pub fn Reasoner.knows_the_same_as(self, pencil: Pencil) -> Bool {
   }
 }
 
+// Whether the two know just as much about sides.
+pub fn Reasoner.has_the_sides_of(self, other: Reasoner) -> Bool {
+  every id in 0..@passes.size {
+    [@sides.group[id], other.sides.group[id]].all(leader => {
+      @sides.are_opposite(id, leader) == other.sides.are_opposite(id, leader)
+    })
+  }
+}
+
 pub fn Reasoner.conclusions(self, technique: Technique) -> List<Conclusion> {
   match technique {
     :exits => @ids().filter_map(id => @count_exits(id))

@@ -1,0 +1,69 @@
+// Goes through the solver's steps again, and keeps a hint for each one that isn't EXITS.
+import ./board { Board }
+import ./deduce { Step }
+import ./grades { Grade, Technique }
+import ./grid { Spot }
+import ./pencil { LinkId, PassId, Pencil }
+import ./rules { Side }
+
+// What a hint says follows.
+pub type Outcome =
+  | no_step(LinkId)
+  | side(PassId, Side)
+  | tie(PassId, PassId, Bool)  // Whether two passes, whose sides aren't known, are opposite.
+
+// A pass that can't avoid all of these exits, which would each leave it on the same side.
+pub data Fork { pass: PassId, exits: List<LinkId> }
+
+pub data Hint {
+  technique: Technique,
+  spot: Spot,      // The square to look at.
+  before: Pencil,  // All the earlier hints, and all that EXITS then gives.
+  outcome: Outcome,
+  fork: Fork? = none,
+}
+
+pub fn for_board(board: Board, grade: Grade) -> List<Hint> {
+  var pencil = Pencil(board), found = List<Hint>()
+  while not pencil.is_finished() {
+    before = copy pencil
+    step = deduce.easiest_step(edit pencil, board, grade) else break
+    if step.technique is not :exits { found.push(hint_for(step, before, pencil)) }
+  }
+
+  found
+}
+
+fn hint_for(step: Step, before: Pencil, after: Pencil) -> Hint {
+  (technique, spot) = (step.technique, step.spot)
+  match step.subject {
+    :link(id) => Hint { technique, spot, before, outcome: :no_step(id) }
+    :pass(id) if technique is :forks => {
+      fork = Fork { pass: id, exits: agreeing_exits(id, before, after) }
+      neighbor = before.links[fork.exits[0]].far_end(id)
+      Hint { technique, spot, before, outcome: fork_outcome(id, neighbor, before, after), fork }
+    }
+    :pass(id) => {
+      side = after.side(id) else panic("counting settles a side")
+      Hint { technique, spot, before, outcome: :side(id, side) }
+    }
+  }
+}
+
+// The exits whose far ends a fork has just tied to its pass, in a way that thread there would too.
+fn agreeing_exits(pass: PassId, before: Pencil, after: Pencil) -> List<LinkId> {
+  before.exits(pass, :open).filter(id => {
+    link = before.links[id]
+    not before.sides.are_tied(link.from, link.to)
+      and after.sides.are_opposite(link.from, link.to) == link.is_seam
+  })
+}
+
+// If the fork's own side was no news, the news is its neighbor's. A pencil counts the needle's side
+// as known from the start, so that's never the one that's given.
+fn fork_outcome(pass: PassId, neighbor: PassId, before: Pencil, after: Pencil) -> Outcome {
+  settled = if before.side(pass) is none { pass } else { neighbor }
+  if after.side(settled) is some(side) { return :side(settled, side) }
+  opposite = after.sides.are_opposite(pass, neighbor) else panic("a fork ties two passes")
+  :tie(pass, neighbor, opposite)
+}
