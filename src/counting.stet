@@ -8,12 +8,12 @@ part proofs/counting
 
 // Squares of one sock whose sides aren't known, but will all be settled together. The counts are
 // how many of them go on top if `first` is above, and if it's beneath.
-data Group { first: PassId, if_above: Int = 0, if_beneath: Int = 0 }
+pub data Group { first: PassId, if_above: Int = 0, if_beneath: Int = 0 }
 
 // How many more squares a sock wants on top, and the groups that they have to come from.
-data Shortfall { wanted: Int, groups: List<Group> }
+pub data Shortfall { wanted: Int, groups: List<Group> }
 
-fn shortfall(pencil: Pencil, demand: Demand, grouped_by: Ties) -> Shortfall {
+pub fn shortfall(pencil: Pencil, demand: Demand, grouped_by: Ties) -> Shortfall {
   claim every group in result.groups { group.is_counted(pencil, grouped_by) }
   claim every course: Course {
     if pencil.fits(course) and course.meets([demand]) and grouped_by.hold_for(course.is_above) {

@@ -262,6 +262,10 @@ pub fn Pencil.would_close_loop(self, link: Link) -> Bool {
   @links_to_draw > 1 and @pieces.are_tied(link.from, link.to)
 }
 
+pub fn Pencil.is_on_needle_or_knot_thread(self, pass: PassId) -> Bool {
+  @pieces.are_tied(pass, @needle)
+}
+
 // Whether the sides at this link's ends are tied in a way that drawing it would contradict.
 pub fn Pencil.would_clash(self, link: Link) -> Bool {
   claim every course: Course, id: LinkId {
