@@ -26,7 +26,7 @@ pub fn svg(trial: Trial) -> Text {
     key(),
     stationery.rule(method_top),
     method(trial.puzzle),
-    stationery.footer(trial.plan),
+    stationery.footer(trial.plan.options()),
   ]))
 }
 
@@ -38,7 +38,7 @@ fn key() -> Html {
 }
 
 // test/methods.py solves the puzzles by these words, so they have to say all that the solver does.
-table explanation(technique: Technique) -> Text {
+pub table explanation(technique: Technique) -> Text {
   :exits  => "A square has two ends of thread, a hole four, the needle and the knot one. "
     + "With just enough exits, use them all; with enough thread, close the rest."
   :loops  => "No step may close a loop, or join the needle's thread to the knot's with squares left."

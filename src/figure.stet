@@ -35,6 +35,10 @@ pub fn ruling(window: Bounds, step: Int) -> Text {
 // Draws the puzzle. It takes no thread, so it can't give one away. `knits` has a pattern for each
 // sock, or is empty for plain socks.
 pub fn puzzle(pile: Pile, board: Board, knits: [Knit]) -> Html {
+  "{puzzle_without_knot(pile, board, knits)}{knot(center(board.knot))}"
+}
+
+pub fn puzzle_without_knot(pile: Pile, board: Board, knits: [Knit]) -> Html {
   var parts = List<Html>()
   for sock in pile.socks { parts.push(blank_sock(sock)) }
   parts.push(squares(board))
@@ -47,7 +51,7 @@ pub fn puzzle(pile: Pile, board: Board, knits: [Knit]) -> Html {
     if board.squares[spot] is :hole(_) { parts.push(hole(center(spot))) }
   }
 
-  "{parts}{needle(center(board.needle))}{knot(center(board.knot))}"
+  "{parts}{needle(center(board.needle))}"
 }
 
 // Blanks the needle's square, and rules the lines between squares again over the blanked socks.

@@ -32,7 +32,7 @@ pub fn svg(trial: Trial) -> Text {
     stationery.rule(instructions_top),
     procedure(trial.plan.grade),
     worked_example(),
-    stationery.footer(trial.plan),
+    stationery.footer(trial.plan.options()),
   ]))
 }
 

@@ -1,4 +1,4 @@
-// The parts that a puzzle sheet and an answer sheet have in common.
+// The parts that a trial's sheets have in common.
 import markup
 import ./figure
 import ./grades { Grade }
@@ -24,11 +24,11 @@ pub fn header(plan: Plan, subtitle: Str, remark: Str) -> Html {
   ])
 }
 
-pub fn footer(plan: Plan) -> Html {
-  "{rule(footer_top)}{Face.small.line(margin, footer_top + 32, replication(plan))}"
+// `options` are those that make the sheet again.
+pub fn footer(options: Str) -> Html {
+  replication = "To replicate: {options}"
+  "{rule(footer_top)}{Face.small.line(margin, footer_top + 32, replication)}"
 }
-
-fn replication(plan: Plan) -> Text { "To replicate: {plan.options()}" }
 
 pub fn rule(y: Int) -> Html { "<path class='rule' d='M{margin} {y}H{right}'/>\n" }
 

@@ -5,7 +5,7 @@ import ./figure { center }
 import ./grid { Spot }
 import ./rules { Side }
 
-type Point = (Int, Int)
+pub type Point = (Int, Int)
 
 // A run of thread on one side of one sock, as SVG path data. It begins on the sock's edge.
 data Stretch { side: Side, start: Point, path: Text }
@@ -41,7 +41,7 @@ pub fn sample() -> Html {
 }
 
 // Marks where the thread goes through the wool to the other side.
-fn eyelet(at: (Int, Int)) -> Html { "<circle class='eyelet' cx='{at.0}' cy='{at.1}' r='8'/>" }
+pub fn eyelet(at: (Int, Int)) -> Html { "<circle class='eyelet' cx='{at.0}' cy='{at.1}' r='8'/>" }
 
 fn stretches(board: Board, thread: [Spot]) -> List<Stretch> {
   sides = rules.sides(board, thread)
@@ -68,7 +68,7 @@ fn stretches(board: Board, thread: [Spot]) -> List<Stretch> {
 }
 
 // The thread from the needle's eye to the edge of its square.
-fn lead(needle: Point, first: Point) -> Text {
+pub fn lead(needle: Point, first: Point) -> Text {
   eye = (needle.0 + 30, needle.1 - 30)
   swing = if first.0 + first.1 > needle.0 + needle.1 { 22 } else { -22 }
   "M{written(eye)}C{eye.0 + swing} {eye.1 + swing} "
@@ -89,8 +89,8 @@ fn clearings(board: Board, thread: [Spot]) -> Text {
 }
 
 // Returns the point that's this far from one square's center toward its neighbor's.
-fn toward(from: Point, to: Point, distance: Int) -> Point {
+pub fn toward(from: Point, to: Point, distance: Int) -> Point {
   (from.0 + (to.0 - from.0).sign() * distance, from.1 + (to.1 - from.1).sign() * distance)
 }
 
-fn written(point: Point) -> Text { "{point.0} {point.1}" }
+pub fn written(point: Point) -> Text { "{point.0} {point.1}" }
