@@ -3,9 +3,11 @@ import cli
 import io
 import ./answer_sheet
 import ./grades { Grade }
+import ./hint_sheet
+import ./hints
 import ./pile { SockCount }
 import ./puzzle_sheet
-import ./trial { Plan, Trial, TrialNumber }
+import ./trial { Plan, TrialNumber }
 
 // Saves a study of thread puzzles in FOLDER, as an SVG sheet and an answer sheet for each trial.
 data Options {
@@ -15,6 +17,7 @@ data Options {
   first: TrialNumber = 1,    // the first trial's number; morale falls as it rises
   grade: Grade?,             // by default, harder every three trials
   socks: SockCount?,         // socks on each sheet; by default, more at harder grades
+  hints: Bool,               // also save pages of hints for each trial
 } where first + trials - 1 <= 999, "trials are numbered up to 999"
 
 Options is cli.Cli { folder as "FOLDER", grade as "--grade" }
@@ -32,29 +35,38 @@ fn save_study(options: Options) {
   for number in options.first..options.first + options.trials {
     plan = plan_for(options, seed, number)
     name = "study-{seed}-trial-{number.zero_pad(3)}"
+    prepared = trial.prepare(plan)
+    var sheets = Sheets { puzzle: puzzle_sheet.svg(prepared), answer: answer_sheet.svg(prepared) }
+    var summary = "{plan.grade.name}, {plan.sock_count} socks"
+    if options.hints {
+      all = hints.for_board(prepared.puzzle.board, plan.grade)
+      sheets.hint_pages = hint_sheet.pages(prepared, all)
+      summary.add(", {all.size.with_noun("hint")} on {sheets.hint_pages.size.with_noun("page")}")
+    }
 
     // The files are named for the whole plan, so that no two puzzles share them.
-    save_trial(folder, "{name}-{plan.grade.name}-{plan.sock_count}", trial.prepare(plan))
-    Console.print("{name}: {plan.grade.name}, {plan.sock_count} socks")
+    save_trial(folder, "{name}-{plan.grade.name}-{plan.sock_count}", sheets)
+    Console.print("{name}: {summary}")
   }
 }
 
+// The SVG of all that's saved for one trial.
+data Sheets { puzzle: Text, answer: Text, hint_pages: List<Text> = [] }
+
 // Wherever this stops, a sheet that was right is still there. Anything else under these names may
 // be another puzzle's, so it goes before it could be left beside one of this trial's sheets.
-fn save_trial(folder: Path, name: Str, prepared: Trial) {
-  (sheet, answer) = (puzzle_sheet.svg(prepared), answer_sheet.svg(prepared))
-  sheet_path: Path = "{folder}/{name}.svg"
-  answer_path: Path = "{folder}/{name}-answer.svg"
+fn save_trial(folder: Path, name: Str, sheets: Sheets) {
+  puzzle_path: Path = "{folder}/{name}.svg"
+  var companions: List<(Path, Str)> = [("{folder}/{name}-answer.svg", sheets.answer)]
+  for at, svg in sheets.hint_pages { companions.push(("{folder}/{name}-hints-{at + 1}.svg", svg)) }
 
   _lock = io.lock("{folder}/")  // Another run may be saving under the same names.
-  if file_holds(answer_path, answer) {
-    if not file_holds(sheet_path, sheet) { io.remove(sheet_path) }
-    io.save(sheet_path, sheet)
-  } else {
-    io.remove(answer_path)
-    io.save(sheet_path, sheet)
-    io.save(answer_path, answer)
-  }
+  unsaved = companions.filter(((path, svg)) => not file_holds(path, svg))
+  for (path, _) in unsaved { io.remove(path) }
+  is_any_kept = unsaved.size < companions.size
+  if is_any_kept and not file_holds(puzzle_path, sheets.puzzle) { io.remove(puzzle_path) }
+  io.save(puzzle_path, sheets.puzzle)
+  for (path, svg) in unsaved { io.save(path, svg) }
 }
 
 // Fails if it can't tell, since a file that can't be read may still be a good sheet.

@@ -174,9 +174,12 @@ test "a rerun with no room to write leaves both sheets" with scenarios {
   })
 }
 
-fn first_trial() -> Trial {
-  trial.prepare(Plan { seed: 7, number: 1, grade: :routine, sock_count: 5 })
+fn first_sheets() -> Sheets {
+  prepared = trial.prepare(Plan { seed: 7, number: 1, grade: :routine, sock_count: 5 })
+  Sheets { puzzle: puzzle_sheet.svg(prepared), answer: answer_sheet.svg(prepared) }
 }
+
+fn hints_file(number: Int) -> Text { "out/study-7-trial-001-routine-5-hints-{number}.svg" }
 
 // What's under one of a trial's names: nothing, just what the run would save, or something else.
 type Holding = nothing | own | other
@@ -184,10 +187,11 @@ type Holding = nothing | own | other
 // The numbers are how many calls or changes get through first.
 type Mishap = no_room | failed_call(Int) | power_cut(Int)
 
-// Saves a trial over what its puzzle's and its answer's names hold, and checks what's left. Returns
-// whether the save succeeded.
-fn check_saving(prepared: Trial, earlier: [Holding], mishap: Mishap) -> Bool {
-  sheets = [(sheet_file, puzzle_sheet.svg(prepared)), (answer_file, answer_sheet.svg(prepared))]
+// Saves a trial over what the names of its puzzle, its answer and any hint pages hold, and checks
+// what's left. Returns whether the save succeeded.
+fn check_saving(prepared: Sheets, earlier: [Holding], mishap: Mishap) -> Bool {
+  var sheets: List<(Text, Text)> = [(sheet_file, prepared.puzzle), (answer_file, prepared.answer)]
+  for at, svg in prepared.hint_pages { sheets.push((hints_file(at + 1), svg)) }
   with Fs, Disk, FileInfo, FileControl = FakeDisk.new() {
     io.make_folders("out")
     for at, (path, svg) in sheets {
@@ -214,20 +218,24 @@ fn check_saving(prepared: Trial, earlier: [Holding], mishap: Mishap) -> Bool {
       if contents == svg.bytes { Holding.own } else { Holding.other }
     })
 
-    for at in 0..2 {
+    for at in 0..sheets.size {
       if is_saved or earlier[at] is :own { expect left[at] is :own }
     }
 
     // A wrong pair remains only if it was there already, and the run stopped before it could be
     // parted.
-    if left.has(:own) and left.has(:other) { expect left == earlier and mishap is not :no_room }
+    if left.has(:own) and left.has(:other) {
+      for at, holding in left { expect holding is :nothing or holding == earlier[at] }
+      expect mishap is not :no_room
+    }
+
     is_saved
   }
 }
 
 test "wherever a save fails, the trial's own sheets survive, and aren't paired with others" {
   set_time_limit(120s)
-  prepared = first_trial()
+  prepared = first_sheets()
   earlier = [each(Holding.all), each(Holding.all)]
 
   // Removing a wrong puzzle from beside the right answer makes just enough room for the right one.
@@ -242,11 +250,95 @@ test "wherever a save fails, the trial's own sheets survive, and aren't paired w
 
 test "two runs of one command take turns, even if one of them fails" with scenarios {
   set_time_limit(120s)
-  prepared = first_trial()
-  room = puzzle_sheet.svg(prepared).size + answer_sheet.svg(prepared).size
+  prepared = first_sheets()
+  room = prepared.puzzle.size + prepared.answer.size
   with_tool(() => {
     // There's room for two sheets, and not for a third, so whichever run is second fails.
     main_host().edit_disk(disk => { disk.free_bytes = room })
     scenarios.check_concurrent("out --seed 7 --trials 1", "out --seed 7 --trials 1")
+  })
+}
+
+test "wherever a save fails, right hint pages survive, and wrong ones aren't newly paired" {
+  set_time_limit(120s)
+  prepared = Sheets {
+    puzzle: "a puzzle, --seed 7",
+    answer: "its answer, --seed 7",
+    hint_pages: ["its first hints, --seed 7", "its last hints, --seed 7"],
+  }
+
+  earlier = List.filled_by(4, _ => each(Holding.all))
+  _ = check_saving(prepared, earlier, :no_room)
+  for passing in 0..=100 {
+    for mishap in [Mishap.failed_call(passing), :power_cut(passing)] {
+      expect check_saving(prepared, earlier, mishap) or passing < 100
+    }
+  }
+}
+
+test "--hints adds pages that say how to make them again, and changes neither sheet"
+    with scenarios {
+  set_time_limit(120s)
+  with_tool(() => {
+    expect run_command("out --seed 7 --trials 2 --hints") == CommandResult {
+      stdout: "study-7-trial-001: routine, 5 socks, 3 hints on 1 page\n"
+        + "study-7-trial-002: routine, 5 socks, 8 hints on 1 page\n",
+    }
+
+    expect saved_paths().size == 6
+    expect Sheets { puzzle: saved(sheet_file), answer: saved(answer_file) } == first_sheets()
+
+    options = "--seed 7 --first 1 --trials 1 --grade routine --socks 5 --hints"
+    expect saved(hints_file(1)).contains("To replicate: {options}<")
+    expect run_command("again {options}").exit_code == 0
+    expect saved(hints_file(1).replace("out/", "again/")) == saved(hints_file(1))
+  })
+}
+
+test "twelve hints take one page, and what's numbered past it is left alone" with scenarios {
+  set_time_limit(120s)
+  past = "out/study-106-trial-008-awkward-5-hints-2.svg{each("", "/keep")}"
+  with_tool(() => {
+    write_file(past, "x")
+    expect run_command("out --seed 106 --first 8 --trials 1 --grade awkward --socks 5 --hints")
+      == CommandResult { stdout: "study-106-trial-008: awkward, 5 socks, 12 hints on 1 page\n" }
+    expect saved(past) == "x"
+  })
+}
+
+const fourth_trial = "out --seed 1 --first 4 --trials 1"
+
+test "another puzzle's hints are replaced, but only by a run with --hints" with scenarios {
+  set_time_limit(120s)
+  path = "out/study-1-trial-004-awkward-6-hints-1.svg"
+  with_tool(() => {
+    write_file(path, "another puzzle's hints")
+    expect run_command(fourth_trial)
+      == CommandResult { stdout: "study-1-trial-004: awkward, 6 socks\n" }
+    expect saved(path) == "another puzzle's hints" and saved_paths().size == 3
+
+    expect run_command("{fourth_trial} --hints")
+      == CommandResult { stdout: "study-1-trial-004: awkward, 6 socks, 21 hints on 2 pages\n" }
+    expect saved(path).contains(">HINTS, PAGE 1 OF 2<") and saved_paths().size == 4
+  })
+}
+
+test "a full folder under a hint page's name stops the trial before it saves" with scenarios {
+  set_time_limit(120s)
+  name = "study-1-trial-004-awkward-6-hints-2.svg"
+  with_tool(() => {
+    write_file("out/{name}/keep", "x")
+    result = run_command("{fourth_trial} --hints")
+    expect result.exit_code == 1 and result.stdout == "" and result.stderr.contains(name)
+    expect saved_paths() == ["out/{name}/keep"]
+  })
+}
+
+test "a run with --hints takes turns with another of the same trial" with scenarios {
+  set_time_limit(120s)
+  other = each("", " --hints")
+  with_old_trial(() => {
+    write_file(hints_file(1), "old")
+    scenarios.check_concurrent("out --seed 7 --trials 1 --hints", "out --seed 7 --trials 1{other}")
   })
 }
