@@ -165,7 +165,6 @@ def solve(puzzle):
 def check_printing(path, page):
     colors = set(re.findall(r"(?<!&)#\w+", path.read_text()))  # &#39; is an apostrophe.
     assert colors == {"#000", "#fff"}, "it isn't black on white"
-    assert numbers(of_class(page, "graph")[0].get("transform"))[2] >= 1, "squares are under 10 mm"
     frames = [[int(rect.get(key)) for key in ("x", "y", "width", "height")]
               for rect in page.findall(SVG + "rect") if rect.get("class") == "rule"]
     boxes = [(x, y, x + width, y + height, "a figure") for x, y, width, height in frames]
@@ -216,8 +215,10 @@ def check_methods(puzzle, thread, sheet, answer):
 def check_trial(answer_path):
     sheet_path = answer_path.with_name(answer_path.name.replace("-answer", ""))
     sheet, answer = (ElementTree.parse(path).getroot() for path in (sheet_path, answer_path))
-    check_printing(sheet_path, sheet)
-    check_printing(answer_path, answer)
+    for path, page in ((sheet_path, sheet), (answer_path, answer)):
+        check_printing(path, page)
+        scale = numbers(of_class(page, "graph")[0].get("transform"))[2]
+        assert scale >= 1, "squares are under 10 mm"
 
     [graph, example, solved_example] = of_class(sheet, "graph")
     [solved] = of_class(answer, "graph")
