@@ -53,6 +53,10 @@ pub fn solve(board: Board, grade: Grade) -> Working {
 
 pub fn easiest_step(edit pencil: Pencil, board: Board, grade: Grade) -> Step? {
   claim if result is some(step) { grade.allows(step.technique) }
+  claim if result is some(step) and step.subject is :link(id) { pencil.has_ruled_out(id) }
+  claim every course: Course {
+    if (old pencil).fits(course) and course.meets(board.demands) { pencil.fits(course) }
+  }
 
   for technique in Technique.all {
     if not grade.allows(technique) { continue }
@@ -75,6 +79,7 @@ pub fn easiest_step(edit pencil: Pencil, board: Board, grade: Grade) -> Step? {
 
 // Makes one deduction of this kind, and returns its subject, or none if there's none to make.
 fn apply(technique: Technique, edit pencil: Pencil, board: Board) -> Subject? {
+  claim if result is some(:link(id)) { pencil.has_ruled_out(id) }
   claim every course: Course {
     if (old pencil).fits(course) and course.meets(board.demands) { pencil.fits(course) }
   }
@@ -94,6 +99,7 @@ fn apply(technique: Technique, edit pencil: Pencil, board: Board) -> Subject? {
 
 // A square that has all its thread takes no more, and one with just enough exits uses them all.
 fn settle_exits(edit pencil: Pencil) -> Subject? {
+  claim result is not some(:link(_))
   claim pencil.is_as_true_as(old pencil)
 
   loop {
@@ -128,6 +134,7 @@ fn rule_out_first(edit pencil: Pencil, is_impossible: fn(Pencil, Link) -> Bool) 
 // Where a square has a choice of exits, but can't avoid all those that put it on one side, it's on
 // that side.
 fn settle_fork(edit pencil: Pencil) -> Subject? {
+  claim result is not some(:link(_))
   claim pencil.is_as_true_as(old pencil)
 
   for id in 0..pencil.passes.size {

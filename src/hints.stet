@@ -1,10 +1,18 @@
 // Goes through the solver's steps again, and keeps a hint for each one that isn't EXITS.
 import ./board { Board }
+import ./course { Course }
 import ./deduce { Step }
 import ./grades { Grade, Technique }
 import ./grid { Spot }
-import ./pencil { LinkId, PassId, Pencil }
+import ./layout
+import ./pencil { LinkId, PassId, Pencil, blank_fits, marks_are_true }
 import ./rules { Side }
+import ./solution
+import ./tracing {
+  Tracing, course_is_valid, demands_are_met, place_has_pass, uses_what_the_thread_does,
+}
+
+part proofs/hints
 
 // What a hint says follows.
 pub type Outcome =
@@ -24,17 +32,40 @@ pub data Hint {
 }
 
 pub fn for_board(board: Board, grade: Grade) -> List<Hint> {
+  // No hint leads a solver astray, however many solutions the board has.
+  claim every thread: List<Spot> {
+    if solution.solves(board, thread) and board.needle != board.knot {
+      every hint in result { hint.is_true_of(board, thread) }
+    }
+  }
+
   var pencil = Pencil(board), found = List<Hint>()
+  spec blank = pencil
   while not pencil.is_finished() {
+    invariant every course: Course {
+      if blank.fits(course) and course.meets(board.demands) {
+        pencil.fits(course) and every hint in found { hint.fits(course) }
+      }
+    }
+
     before = copy pencil
     step = deduce.easiest_step(edit pencil, board, grade) else break
     if step.technique is not :exits { found.push(hint_for(step, before, pencil)) }
   }
 
+  proof are_true_of_solutions(board, blank, found)
   found
 }
 
 fn hint_for(step: Step, before: Pencil, after: Pencil) -> Hint {
+  claim every course: Course {
+    if before.fits(course)
+        and after.fits(course)
+        and (if step.subject is :link(id) { after.has_ruled_out(id) }) {
+      result.fits(course)
+    }
+  }
+
   (technique, spot) = (step.technique, step.spot)
   match step.subject {
     :link(id) => Hint { technique, spot, before, outcome: :no_step(id) }

@@ -62,6 +62,10 @@ spec fn Pencil.mark_is_true(self, thread: [Spot], link: Link) -> Bool {
         == solution.steps_between(thread, @passes[link.from].spot, @passes[link.to].spot))
 }
 
+pub spec fn Pencil.has_ruled_out(self, id: LinkId) -> Bool {
+  id < @links.size and @links[id].mark is :ruled_out
+}
+
 pub spec fn Pencil.is_blank(self, board: Board) -> Bool {
   layout.is_laid_out(board, @passes, @links, layout.all_turns) and @has_first_ties(board)
 }

@@ -157,7 +157,7 @@ spec fn Pencil.has_first_ties(self, board: Board) -> Bool {
     }
 }
 
-proof fn blank_fits(blank: Pencil, tracing: Tracing) {
+pub proof fn blank_fits(blank: Pencil, tracing: Tracing) {
   require tracing.is_valid(), blank.has_first_ties(tracing.board)
   require tracing.passes == blank.passes, tracing.links == blank.links
   claim blank.fits(tracing.course())
@@ -186,6 +186,17 @@ proof fn blank_fits(blank: Pencil, tracing: Tracing) {
   prove blank.pieces_fit(traced)
 }
 
+pub proof fn marks_are_true(worked: Pencil, tracing: Tracing) {
+  require tracing.is_valid(), worked.fits(tracing.course())
+  claim worked.is_true_of(tracing.thread)
+
+  prove every id in 0..worked.links.size {
+    worked.mark_is_true(tracing.thread, worked.links[id])
+  } by {
+    uses_what_the_thread_does(tracing, id)
+  }
+}
+
 // What's true of every course that the blank pencil fitted is true of every solution.
 pub proof fn is_true_of_solutions(board: Board, blank: Pencil, worked: Pencil) {
   require blank.is_blank(board)
@@ -199,8 +210,6 @@ pub proof fn is_true_of_solutions(board: Board, blank: Pencil, worked: Pencil) {
     tracing = Tracing { board, passes: blank.passes, links: blank.links, thread }
     blank_fits(blank, tracing)
     demands_are_met(tracing)
-    prove every id in 0..worked.links.size { worked.mark_is_true(thread, worked.links[id]) } by {
-      uses_what_the_thread_does(tracing, id)
-    }
+    marks_are_true(worked, tracing)
   }
 }
