@@ -35,18 +35,26 @@ pub fn drawing(pile: Pile, board: Board, pencil: Pencil, earlier: [Hint]) -> Htm
     parts.push(tie(edge(pencil, id), opposite: pencil.links[id].is_seam))
   }
 
-  var knot_at = figure.center(board.knot)
+  var knot = figure.knot(figure.center(board.knot))
   for id, pass in pencil.passes {
     if id == pencil.needle or not pencil.exits(id, :thread).is_empty() { continue }
     side = pencil.side(id) else continue
-    (x, y) = center(pencil, id)
-
-    // The knot moves up, to share its square.
-    if pass.spot == board.knot { knot_at = (x, y - 12) }
-    parts.push(side_mark((x, if pass.spot == board.knot { y + 21 } else { y }), side))
+    at = center(pencil, id)
+    if pass.spot == board.knot {
+      knot = marked_knot(at, side)
+    } else {
+      parts.push(side_mark(at, side))
+    }
   }
 
-  "{parts}{figure.knot(knot_at)}"
+  "{parts}{knot}"
+}
+
+// The knot and a side's mark are shrunk, to share one square without touching.
+fn marked_knot(at: Point, side: Side) -> Html {
+  (x, y) = at
+  shrunk = "translate({x} {y}) scale(0.8) translate({-x} {-y})"
+  "<g transform='{shrunk}'>{side_mark((x, y + 26), side)}{figure.knot((x, y - 20))}</g>\n"
 }
 
 // One exit for each fork that only tied two sides together, unless the picture shows more by now.

@@ -55,7 +55,7 @@ test "the knot makes room for its square's side" {
   var pencil = Pencil(board)
   pencil.set_side(5, :beneath)
   svg = drawing(Pile { socks: [], needle: board.needle }, board, pencil, []).xml()
-  expect shows(svg, figure.knot((250, 138))) and shows(svg, side_mark((250, 171), :beneath))
+  expect shows(svg, marked_knot((250, 150), :beneath)) and svg.count("class='knot'") == 1
 }
 
 test "a fork that only ties two sides together is marked on an exit" {

@@ -27,6 +27,16 @@ RUNS = {
         "study-120-trial-009: grave, 9 socks, 51 hints on 5 pages",
 }
 
+# Trials of seed 201 that have the rarer wordings and marks, and something that each one prints.
+RARE = {
+    10: "class='same'",
+    12: "turned over, which is too many",
+    32: "scale(0.8) translate",  # The knot shares its square with a side's mark.
+    38: "class='opposite'",
+    48: "The needle, at",
+    61: "no other squares",
+}
+
 
 def lines_of(page):
     return [(int(text.get("x")), int(text.get("y")), text.text) for text in page.findall(SVG + "text")]
@@ -184,6 +194,12 @@ def main():
         for options, line in RUNS.items():
             command = [os.environ["PROGRAM"], folder, "--hints", "--trials", "1", *options.split()]
             assert subprocess.check_output(command, text=True) == line + "\n"
+        for number, sign in RARE.items():
+            options = f"--hints --seed 201 --first {number} --trials 1 --socks 5"
+            subprocess.run([os.environ["PROGRAM"], folder, *options.split()], check=True)
+            pages = folder.glob(f"study-201-trial-{number:03}-*-hints-*.svg")
+            unwrapped = (re.sub(r"</text>\s*<text[^>]*>", " ", page.read_text()) for page in pages)
+            assert any(sign in svg for svg in unwrapped), f"no page has {sign}"
     uses = Counter()
     for answer_path in sorted(folder.glob("*-answer.svg")):
         print("checking", answer_path.name, flush=True)
