@@ -65,4 +65,5 @@ None.
 - If a fork's own square is the needle's, or its side is known already, the hint gives a neighbor's.
 - A hint page's picture crosses only the steps that hints ruled out, and not those that EXITS closed.
   It leaves out the socks' patterns. If an earlier FORKS only tied two sides together, it marks that
-  on one of the fork's exits, until thread or known sides show it.
+  on one of the fork's exits, until thread or known sides show it. The white around that mark, or
+  around a cross, may break a sock's outline there.

@@ -10,7 +10,7 @@ sheet has the full rules and a worked example.
 
     stet build
     tmp/main study --seed 1
-    tmp/main study --seed 2 --trials 1 --grade grave --socks 7
+    tmp/main study --seed 2 --trials 1 --grade grave --socks 7 --hints
 
 The first run saves twelve trials in the folder `study`, as `study-1-trial-001-routine-5.svg`,
 `study-1-trial-001-routine-5-answer.svg` and so on. Each name has the seed, the trial's number, its
@@ -25,8 +25,17 @@ browser, on A4 or US Letter.
 | `--first N` | the first trial's number; they go up to 999 | 1 |
 | `--grade NAME` | one of the grades below | harder every three trials |
 | `--socks N` | socks on a sheet, 5 to 9 | 5, 6, 7 or 9, by grade |
+| `--hints` | also save hint pages | no hints |
 
 It exits with 2 for a bad command line, and with 1 if it can't save.
+
+## Hints
+
+With `--hints`, each trial also gets `study-1-trial-004-awkward-6-hints-1.svg`, `…-hints-2.svg` and
+so on. They have a hint for each of the solver's steps other than EXITS, twelve to a page. Fold a
+page back along its dashed line, and you see only nudges: a deduction, and a square to look at, such
+as `r4c3` for row 4 and column 3. Behind the fold is what follows, and why. Each page has a picture
+of the work before its first hint, so you can find your page, or your mistake.
 
 ## Grades
 
@@ -48,6 +57,9 @@ states them. They cover the calls that return, and stop short of the SVG.
   only kept if the search finds its answer and nothing else.
 - **The solver never guesses.** Each step that it draws or rules out is true of all of a board's
   solutions, however many it has, on any board whose knot isn't on the needle.
+- **No hint leads you astray.** On those same boards, the step that a hint rules out, or the side
+  that it gives, is true of every solution. So are the thread and the sides that are known before it.
+  Its reason, its wording and its page's picture are only tested.
 - A puzzle's grade is the lowest at which the program's solver finishes it. That the solver's
   techniques are the printed ones is only tested.
 - The code that judges a thread accepts just those that obey the rules.
@@ -56,6 +68,8 @@ states them. They cover the calls that return, and stop short of the SVG.
   has none. It earns its grade (see NOTES.md), and if it has more than two demands, it wouldn't
   without any one of them. Counting the solver's impasses, which that rests on, is only tested.
 - A pile of up to 12 columns and 13 rows is given squares of at least 10 mm, which fit its frame.
+  On a hint page it fits too, with squares of at least 6.2 mm, which keeps its labels as large as
+  the footer.
 - Fitting notes into a crowded margin drops none of their text but the asides. Putting the demand in
   that text, and setting it in type, are only tested.
 - Morale never rises, and reaches 0% at trial 13.
@@ -82,12 +96,22 @@ states them. They cover the calls that return, and stop short of the SVG.
   That their code means what those words say is for a reader to judge.
 - That the counts under USES are the solver's, on trials that between them use every deduction
   (src/answer_sheet.tests).
+- The hints. On 600 small boards, the plain model follows them, and checks that each comes from the
+  deduction that it names (src/hints.tests). test/hints.py reads 10 trials' pages back from the SVG,
+  and checks that:
+  - EXITS and the printed hints finish the puzzle, and the hints agree with USES
+  - each hint follows by its printed method, and all that its reason says is so (test/reasons.py)
+  - each picture shows just what's known before the page's first hint
+  - the ink is black, and no type overlaps, crosses the fold or is smaller than the footer's
+
+  Twelve of the longest hint fit on a page, as do all the methods (src/hint_sheet.tests).
 - The ink. test/drawings.py measures the figures of 8 trials, and checks that:
   - nothing but thread comes within a twentieth of a square of a hole, even on a heel, toe or cuff
   - a sock's outline is unbroken, but for the rings where the thread crosses it
   - none of the 12 patterns has a ring in it, or is close in shape to a hole or the knot
 - Saving (src/main.tests). One puzzle doesn't replace another. A full or failing disk, a power cut
   and two runs at once neither cost a sheet that was right, nor put a puzzle beside another's answer.
+  The same goes for hint pages.
 - That a puzzle is always found: the maker tries new piles until one works.
 
 How hard each grade feels to a person hasn't been tested.
@@ -97,6 +121,8 @@ How hard each grade feels to a person hasn't been tested.
 `pile` packs the socks, and `draft` runs a thread through them. `maker` alters that thread until
 `deduce` can recover it at the right grade, and `puzzle` certifies the result against `rules` and
 `search`. `trial` adds the notes, and `puzzle_sheet` and `answer_sheet` lay out the pages.
+`hints` retraces the solver's steps, `hint_words` explains each, `progress` draws the work so far,
+and `hint_sheet` lays out their pages.
 
 Four modules are only for proofs. `solution` states the rules, `layout` describes a blank pencil,
 `course` is a solution in a pencil's terms, and `tracing` turns a thread into a course. The
