@@ -40,6 +40,7 @@ pub fn solve(board: Board, grade: Grade) -> Working {
   var pencil = Pencil(board), steps = List<Step>()
   spec blank = pencil
   while not pencil.is_finished() {
+    // No step loses a solution.
     invariant every course: Course {
       if blank.fits(course) and course.meets(board.demands) { pencil.fits(course) }
     }

@@ -45,6 +45,8 @@ proof fn fits_tracing(hint: Hint, tracing: Tracing) {
   claim hint.is_true_of(tracing.board, tracing.thread)
 
   (board, thread, is_above) = (tracing.board, tracing.thread, tracing.course().is_above)
+
+  // The marks come first, and then the sides.
   marks_are_true(hint.before, tracing)
   if hint.outcome is :no_step(id) { uses_what_the_thread_does(tracing, id) }
   course_is_valid(tracing)

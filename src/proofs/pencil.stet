@@ -118,11 +118,9 @@ proof fn loop_is_unused(pencil: Pencil, course: Course, id: LinkId) {
   }
 
   at = course.step_of(id)
-  prove course.is_step(at)
-  prove every other in 0..course.steps.size { other == at or course.steps[other] != id } by {
-    prove course.is_step(other)
-  }
+  prove every other in 0..course.steps.size { other == at or course.steps[other] != id }
 
+  // This link is only one of the steps that are still open.
   count_differs_at(
     course.steps,
     at,

@@ -90,7 +90,6 @@ pub proof fn joins_hole(board: Board, thread: [Spot], at: Int, hole: Spot) {
   passes_are_square(board, thread, first, second)
   prove goes_straight(thread, first) and goes_straight(thread, second)
   step_sizes(thread[at], hole)
-  step_sizes(thread[first - 1], hole)
   only_holes_repeat(board, thread, at, first - 1)
   only_holes_repeat(board, thread, at, first + 1)
   only_holes_repeat(board, thread, at, second - 1)
