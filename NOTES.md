@@ -1,7 +1,11 @@
 # Notes
 
 ## Open questions about the spec
-None.
+- **What should `--stitched N` do if N steps would make the puzzle easier than its grade?** That's
+  common above routine: with six steps given, seed 1's trial 6 is routine, and not awkward. The
+  puzzle, its names and its answer sheet have to stay the same, so for now rule 4 wins. The sheet
+  gets the most steps, up to N, that keep its grade, which may be none. The other way is to stitch
+  all N, and have rule 4 speak only of the plain sheet.
 
 ## Settled by the owner
 - **Which squares are "every square"?** Every square of every sock. The socks make one pile
@@ -22,8 +26,10 @@ None.
 2. No other thread solves the puzzle.
 3. I never have to guess: the deductions that the answer sheet prints are enough.
 4. The grade names the hardest deduction that I need: no easier ones will do, and I need no harder.
+   That holds with whatever steps are stitched for me.
 5. Every sock has a hole, and is left half mended while the needle attends to a rival.
-6. The sheet shows the puzzle that was checked, and doesn't give its answer away.
+6. The sheet shows the puzzle that was checked, and doesn't give its answer away, but for the first
+   steps that I ask for with `--stitched`.
 7. Everything is black on white and fits the page, with squares big enough for a pencil. A hint
    page's picture needs no room for a pencil, but none of that page's type is smaller than its footer's.
 8. A saved puzzle is never beside another puzzle's answer, even if a run fails or two run at once.
@@ -36,6 +42,8 @@ None.
     EXITS and the hints before it.
 12. EXITS and the hints together finish the puzzle.
 13. A hint page's picture shows nothing that isn't yet known before its first hint.
+14. The thread on a puzzle sheet is the start of its answer, on the right sides.
+15. The sheet and the printed line tell me truly how many steps are drawn.
 
 ## Other rules that a user would notice
 - Every sheet has at least two socks with a demand, and at least one without. Beyond two, a demand
@@ -52,6 +60,12 @@ None.
   else under a name that it saves to is replaced. If a file can't be read to tell which, the run fails.
 - A rerun always writes the puzzle again, so it fails if there's no room, even when both sheets are right.
 - A run that stops partway may leave one of a trial's sheets without the other. Running it again makes both.
+- A stitched sheet's footer has the N that was asked for, even if fewer steps are drawn. If none is,
+  the sheet says why, and the printed line has `0 steps stitched`.
+- Stitched steps have to leave a puzzle needing its grade's deductions, but not three times.
+- The answer sheet's USES and conclusion, and the hint pages, take no account of stitched steps.
+- A puzzle's plain and stitched sheets replace each other in one step, so a run that fails leaves
+  one or the other.
 - `--hints` changes neither the puzzle nor the answer sheet. A run without it never touches hint
   pages, and one with it leaves alone those that are numbered past the trial's last.
 - Wrong hint pages are removed before the sheets are saved, and new ones are saved last. So a page
