@@ -76,13 +76,13 @@ pub fn lead(needle: Point, first: Point) -> Text {
 }
 
 // A white band under the upper pass at each hole, so that the lower one is seen to go beneath it.
+// The band goes straight across, even if the thread stops there.
 fn clearings(board: Board, thread: [Spot]) -> Text {
   var path = ""
   for at, side in rules.sides(board, thread) {
     if side is :beneath or board.squares[thread[at]] is not :hole(_) { continue }
-    here = center(thread[at])
-    from = toward(here, center(thread[at - 1]), 12)
-    path.add("M{written(from)}L{written(toward(here, center(thread[at + 1]), 12))}")
+    (here, previous) = (center(thread[at]), center(thread[at - 1]))
+    path.add("M{written(toward(here, previous, 12))}L{written(toward(here, previous, -12))}")
   }
 
   path

@@ -19,3 +19,14 @@ test "at a hole, the pass above is drawn over the pass beneath" {
   expect under.count("class='beneath'") == 2 and under.count("class='above'") == 0
   expect over?.count("class='above'") == 2
 }
+
+test "a thread can stop in the middle of a hole, above or beneath" {
+  puzzle = board_of(".bc *Ac .a.", (1, 2))
+  (moves, last) = each(
+    ("r", Stretch { side: :above, start: (100, 150), path: "M100 150L150 150" }),
+    ("rruld", Stretch { side: :beneath, start: (150, 100), path: "M150 100L150 150" }),
+  )
+  thread = thread_of(puzzle, moves)
+  expect stretches(puzzle, thread).last() == last
+  expect drawing(puzzle, thread).xml().contains("class='clearing' d='M138 150L162 150'")
+}
