@@ -52,6 +52,17 @@ pub fn solve(board: Board, grade: Grade) -> Working {
   Working { pencil, steps }
 }
 
+// Whether the grade's deductions finish a board on which the start of a solution is already drawn.
+pub fn finishes_from(board: Board, start: [Spot], grade: Grade) -> Bool {
+  var pencil = Pencil(board)
+  for at in 1..start.size { pencil.draw(pencil.link_between(start[at - 1], start[at])) }
+  while not pencil.is_finished() {
+    if easiest_step(edit pencil, board, grade) is none { return false }
+  }
+
+  true
+}
+
 pub fn easiest_step(edit pencil: Pencil, board: Board, grade: Grade) -> Step? {
   claim if result is some(step) { grade.allows(step.technique) }
   claim if result is some(step) and step.subject is :link(id) { pencil.has_ruled_out(id) }

@@ -15,6 +15,22 @@ test "it stops where it would have to guess" {
   expect not solve(board_of("*aa aaa aaa", (2, 2)), :grave).pencil.is_finished()
 }
 
+test "steps that are already drawn can settle what it would have to guess" {
+  puzzle = board_of("*aa aaa aaa", (2, 2))
+  expect not finishes_from(puzzle, thread_of(puzzle, ""), :grave)
+  expect finishes_from(puzzle, thread_of(puzzle, each("rr", "dd", "rrdlldrr")), :routine)
+}
+
+test "no start of a solution makes a board harder, and an empty one changes nothing" (seed: Int) {
+  (puzzle, grade) = (solvable_board(seed, 6), each(Grade.all))
+  pencil = solve(puzzle, grade).pencil
+  expect finishes_from(puzzle, [puzzle.needle], grade) == pencil.is_finished()
+  if not pencil.is_finished() { return }
+
+  thread = pencil.thread()
+  for size in 1..=thread.size { expect finishes_from(puzzle, thread[..size], grade) }
+}
+
 // Checks every mark and every known side against a true solution.
 fn agrees(pencil: Pencil, puzzle: Board, thread: [Spot]) -> Bool {
   sides = rules.sides(puzzle, thread)

@@ -253,6 +253,13 @@ pub fn Pencil.exits(self, pass: PassId, mark: Mark) -> List<LinkId> {
   @passes[pass].links.filter_map(slot => slot).filter(id => @links[id].mark == mark)
 }
 
+pub fn Pencil.link_between(self, a: Spot, b: Spot) -> LinkId {
+  @links.find_where(link => {
+    ends = (@passes[link.from].spot, @passes[link.to].spot)
+    ends == (a, b) or ends == (b, a)
+  }) else panic("the squares are neighbors in the pile")
+}
+
 pub fn Pencil.is_finished(self) -> Bool { @open_links == 0 }
 
 pub fn Pencil.would_close_loop(self, link: Link) -> Bool {
