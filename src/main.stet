@@ -3,6 +3,7 @@ import cli
 import io
 import ./answer_sheet
 import ./grades { Grade }
+import ./head_start { StepCount }
 import ./hint_sheet
 import ./hints
 import ./pile { SockCount }
@@ -18,6 +19,7 @@ data Options {
   grade: Grade?,             // by default, harder every three trials
   socks: SockCount?,         // socks on each sheet; by default, more at harder grades
   hints: Bool,               // also save pages of hints for each trial
+  stitched: StepCount?,      // draw the answer's first N steps, or fewer if N would lower the grade
 } where first + trials - 1 <= 999, "trials are numbered up to 999"
 
 Options is cli.Cli { folder as "FOLDER", grade as "--grade" }
@@ -36,8 +38,14 @@ fn save_study(options: Options) {
     plan = plan_for(options, seed, number)
     name = "study-{seed}-trial-{number.zero_pad(3)}"
     prepared = trial.prepare(plan)
-    var sheets = Sheets { puzzle: puzzle_sheet.svg(prepared), answer: answer_sheet.svg(prepared) }
+    start = options.stitched.map(wanted => head_start.for_puzzle(prepared.puzzle, wanted))
+    var sheets = Sheets {
+      puzzle: puzzle_sheet.svg(prepared, start),
+      answer: answer_sheet.svg(prepared),
+    }
+
     var summary = "{plan.grade.name}, {plan.sock_count} socks"
+    if start is some(given) { summary.add(", {given.steps().with_noun("step")} stitched") }
     if options.hints {
       all = hints.for_board(prepared.puzzle.board, plan.grade)
       sheets.hint_pages = hint_sheet.pages(prepared, all)

@@ -342,3 +342,72 @@ test "a run with --hints takes turns with another of the same trial" with scenar
     scenarios.check_concurrent("out --seed 7 --trials 1 --hints", "out --seed 7 --trials 1{other}")
   })
 }
+
+test "--stitched takes only 1 to 8" with scenarios {
+  count = each("0", "9", "-1", "1.5", "many", "")
+  with_tool(() => {
+    result = run_command("out --seed 1 --trials 1 --stitched {count}")
+    expect result.exit_code == 2 and result.stdout == "" and result.stderr.contains("--stitched")
+    expect saved_paths().is_empty()
+  })
+}
+
+test "a stitched sheet says how many steps it has, and how to make it again" with scenarios {
+  set_time_limit(120s)
+  (options, line, caption) = each(
+    (
+      "--seed 1 --first 2 --trials 1 --grade routine --socks 5 --stitched 1",
+      "study-1-trial-002: routine, 5 socks, 1 step stitched",
+      "The first step is stitched for you.",
+    ),
+    (
+      "--seed 106 --first 1 --trials 1 --grade awkward --socks 5 --stitched 8",
+      "study-106-trial-001: awkward, 5 socks, 8 steps stitched",
+      "The first 8 steps are stitched for you.",
+    ),
+    (
+      "--seed 1 --first 6 --trials 1 --grade awkward --socks 6 --stitched 8",
+      "study-1-trial-006: awkward, 6 socks, 5 steps stitched",
+      "The first 5 steps are stitched for you.",
+    ),
+    (
+      "--seed 3 --first 1 --trials 1 --grade troubling --socks 5 --stitched 4",
+      "study-3-trial-001: troubling, 5 socks, 0 steps stitched",
+      "No steps are stitched, as even one would lower the grade.",
+    ),
+  )
+  with_tool(() => {
+    expect run_command("out {options}") == CommandResult { stdout: "{line}\n" }
+    sheet = saved(saved_paths()[1])
+    expect sheet.contains(">{caption}<") and sheet.contains("To replicate: {options}<")
+  })
+}
+
+test "stitched and plain sheets replace each other, and nothing else changes" with scenarios {
+  set_time_limit(120s)
+  plain = "out --seed 7 --trials 1 --hints"
+  with_tool(() => {
+    expect run_command(plain).exit_code == 0
+    earlier = saved_paths().map(path => (path, saved(path)))
+    expect run_command("{plain} --stitched 4") == CommandResult {
+      stdout: "study-7-trial-001: routine, 5 socks, 4 steps stitched, 3 hints on 1 page\n",
+    }
+
+    expect saved_paths().size == 3
+    for (path, svg) in earlier { expect (saved(path) == svg) == (path != sheet_file) }
+
+    expect run_command(plain).exit_code == 0
+    expect saved_paths().map(path => (path, saved(path))) == earlier
+  })
+}
+
+test "a run with --stitched takes turns with another of the same trial" with scenarios {
+  set_time_limit(120s)
+  other = each("", " --stitched 2")
+  with_old_trial(() => {
+    scenarios.check_concurrent(
+      "out --seed 7 --trials 1 --stitched 4",
+      "out --seed 7 --trials 1{other}",
+    )
+  })
+}

@@ -3,6 +3,7 @@ import markup
 import ./example
 import ./figure
 import ./grades { Grade }
+import ./head_start { HeadStart }
 import ./lettering { Column, Face }
 import ./morale
 import ./page { margin }
@@ -13,27 +14,49 @@ import ./trial { Trial }
 
 const instructions_top = 1990
 
-pub fn svg(trial: Trial) -> Text {
+pub fn svg(trial: Trial, start: HeadStart? = none) -> Text {
   notes = trial.cases.map(case => Note {
     text: if case.demand is some(demand) { "{case.conduct} {demand}" } else { case.conduct },
     aside: case.history,
   })
 
+  option = if start is some(given) { " --stitched {given.wanted}" } else { "" }
   page.document("One Needle, Several Socks: {trial.plan.title()}", Html.join([
     stationery.header(
       trial.plan,
       "DEPARTMENT OF APPLIED DARNING",
       "Operator: ________________________   Began: __________   Recovered: __________",
     ),
-    stationery.specimens(trial, ""),
+    specimens(trial, start),
     stationery.margin_notes(notes),
     log(trial.log_entry),
     morale_chart(trial.plan.number),
     stationery.rule(instructions_top),
     procedure(trial.plan.grade),
     worked_example(),
-    stationery.footer(trial.plan.options()),
+    stationery.footer("{trial.plan.options()}{option}"),
   ]))
+}
+
+// The socks, with any head start drawn on them and a caption for it.
+fn specimens(trial: Trial, start: HeadStart?) -> Html {
+  given = start else return stationery.specimens(trial, "")
+  thread: Html = if given.steps() > 0 {
+    stitches.drawing(trial.puzzle.board, given.thread)
+  } else {
+    ""
+  }
+
+  frame = stationery.graph_frame
+  caption =
+    Face.note.line_ending_at(frame.right, frame.bottom + 30, stitched_caption(given.steps()))
+  "{stationery.specimens(trial, thread)}{caption}"
+}
+
+table stitched_caption(steps: Int) -> Text {
+  0    => "No steps are stitched, as even one would lower the grade."
+  1    => "The first step is stitched for you."
+  else => "The first {steps} steps are stitched for you."
 }
 
 fn log(entry: Str) -> Html {
