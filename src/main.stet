@@ -53,7 +53,12 @@ fn save_study(options: Options) {
     }
 
     // The files are named for the whole plan, so that no two puzzles share them.
-    save_trial(folder, "{name}-{plan.grade.name}-{plan.sock_count}", sheets)
+    save_trial(
+      folder,
+      "{name}-{plan.grade.name}-{plan.sock_count}",
+      sheets,
+      () => puzzle_sheet.every_copy(prepared),
+    )
     Console.print("{name}: {summary}")
   }
 }
@@ -63,7 +68,8 @@ data Sheets { puzzle: Text, answer: Text, hint_pages: List<Text> = [] }
 
 // Wherever this stops, a sheet that was right is still there. Anything else under these names may
 // be another puzzle's, so it goes before it could be left beside one of this trial's sheets.
-fn save_trial(folder: Path, name: Str, sheets: Sheets) {
+// Any of the puzzle's `copies` is right too, so it stays until the new one takes its place.
+fn save_trial(folder: Path, name: Str, sheets: Sheets, copies: fn() -> List<Text>) {
   puzzle_path: Path = "{folder}/{name}.svg"
   var companions: List<(Path, Str)> = [("{folder}/{name}-answer.svg", sheets.answer)]
   for at, svg in sheets.hint_pages { companions.push(("{folder}/{name}-hints-{at + 1}.svg", svg)) }
@@ -72,7 +78,12 @@ fn save_trial(folder: Path, name: Str, sheets: Sheets) {
   unsaved = companions.filter(((path, svg)) => not file_holds(path, svg))
   for (path, _) in unsaved { io.remove(path) }
   is_any_kept = unsaved.size < companions.size
-  if is_any_kept and not file_holds(puzzle_path, sheets.puzzle) { io.remove(puzzle_path) }
+  if is_any_kept
+      and not file_holds(puzzle_path, sheets.puzzle)
+      and not copies().any(svg => file_holds(puzzle_path, svg)) {
+    io.remove(puzzle_path)
+  }
+
   io.save(puzzle_path, sheets.puzzle)
   for (path, svg) in unsaved { io.save(path, svg) }
 }

@@ -210,7 +210,10 @@ fn check_saving(prepared: Sheets, earlier: [Holding], mishap: Mishap) -> Bool {
     }
 
     var is_saved = true
-    save_trial("out", "study-7-trial-001-routine-5", prepared) catch _ { is_saved = false }
+    save_trial("out", "study-7-trial-001-routine-5", prepared, () => [prepared.puzzle]) catch _ {
+      is_saved = false
+    }
+
     if mishap is :power_cut(passing) { Disk.restart(passing) }
 
     left = sheets.map(((path, svg)) => {
@@ -410,4 +413,41 @@ test "a run with --stitched takes turns with another of the same trial" with sce
       "out --seed 7 --trials 1{other}",
     )
   })
+}
+
+test "a run with no room to write leaves the puzzle, however that was stitched" with scenarios {
+  set_time_limit(120s)
+  (first, second) =
+    each(("", "--stitched 4"), ("--stitched 1", ""), ("--stitched 8", "--stitched 2"))
+  with_tool(() => {
+    expect run_command("out --seed 7 --trials 1 {first}").exit_code == 0
+    (sheet, answer) = (saved(sheet_file), saved(answer_file))
+    main_host().edit_disk(disk => { disk.free_bytes = 0 })
+    expect run_command("out --seed 7 --trials 1 {second}").exit_code == 1
+    expect saved(sheet_file) == sheet and saved(answer_file) == answer
+  })
+}
+
+test "wherever a save fails, another copy of the puzzle is left, unless the new one is" {
+  sheets = Sheets { puzzle: "stitched", answer: "its answer" }
+  passing = each(0..=100)
+  is_power_cut = each(false, true)
+  with Fs, Disk, FileInfo, FileControl = FakeDisk.new() {
+    io.make_folders("out")
+    Fs.write_file(sheet_file, "plain")
+    Fs.write_file(answer_file, sheets.answer)
+    io.sync_tree("out")
+    if is_power_cut { Disk.power_loss_after = passing } else { Fs.failing_calls = [passing] }
+
+    var is_saved = true
+    save_trial("out", "study-7-trial-001-routine-5", sheets, () => ["plain", "stitched"]) catch _ {
+      is_saved = false
+    }
+
+    if is_power_cut { Disk.restart(passing) }
+
+    left = Fs.files.get(sheet_file)?.utf8()
+    expect left == "stitched" or (left == "plain" and not is_saved)
+    expect is_saved or passing < 100
+  }
 }

@@ -38,6 +38,16 @@ pub fn svg(trial: Trial, start: HeadStart? = none) -> Text {
   ]))
 }
 
+// The trial's sheet as any run would make it: plain, and with each head start.
+pub fn every_copy(trial: Trial) -> List<Text> {
+  var copies: List<Text> = [svg(trial)]
+  for wanted in 1..=head_start.max_steps {
+    copies.push(svg(trial, head_start.for_puzzle(trial.puzzle, wanted)))
+  }
+
+  copies
+}
+
 // The socks, with any head start drawn on them and a caption for it.
 fn specimens(trial: Trial, start: HeadStart?) -> Html {
   given = start else return stationery.specimens(trial, "")
