@@ -83,7 +83,11 @@ def worn_places(graph):
 def main():
     folder = Path(sys.argv[1] if len(sys.argv) > 1 else "study")
     if len(sys.argv) == 1:
-        for options in ("--seed 1 --trials 4", "--seed 2 --trials 4 --grade routine --socks 9"):
+        for options in (
+            "--seed 1 --trials 4",
+            "--seed 2 --trials 4 --grade routine --socks 9",
+            "--seed 106 --trials 1 --grade awkward --socks 5 --stitched 5",  # It stops in a hole.
+        ):
             subprocess.run([os.environ["PROGRAM"], folder, *options.split()], check=True)
     places, patterns, symbols = set(), set(), {}
     for path in sorted(folder.glob("*.svg")):

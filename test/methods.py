@@ -170,13 +170,16 @@ def forks(paper):
                 yield one, *outcome
 
 
-def work_out(puzzle):
-    """Turns to each method only when all the easier ones are stuck.
+def work_out(puzzle, start=()):
+    """Turns to each method only when all the easier ones are stuck. `start` has the squares of any
+    thread that's drawn already.
 
     Returns the thread's steps as pairs of squares, the hardest method that was needed, and the
     socks where it could first be used.
     """
     paper, hardest, places = Paper(puzzle), -1, set()
+    given = set(map(frozenset, zip(start, start[1:])))
+    paper.is_thread.update(((a, b), True) for a, b in paper.steps if {a[0], b[0]} in given)
     while paper.undecided(paper.steps):
         for level, method in enumerate(METHODS):
             if conclusions := list(method.find(paper)):
