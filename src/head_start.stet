@@ -22,8 +22,6 @@ pub fn for_puzzle(puzzle: Puzzle, wanted: StepCount) -> HeadStart {
   claim result.thread.is_prefix_of(puzzle.thread)
   claim every at in 0..result.thread.size {
     rules.sides(puzzle.board, result.thread)[at] == rules.sides(puzzle.board, puzzle.thread)[at]
-  } by {
-    rules.start_keeps_its_sides(puzzle.board, result.thread, puzzle.thread, at)
   }
 
   // What's left needs the puzzle's grade, and no harder. With no steps, Puzzle's claims say so.

@@ -120,11 +120,3 @@ proof fn leaves_to_switch(board: Board, thread: [Spot], first: Size, last: Size)
 
   if first < last { leaves_to_switch(board, thread, first, last - 1) }
 }
-
-// Where a thread goes later makes no difference to the sides that it starts on.
-pub proof fn start_keeps_its_sides(board: Board, start: [Spot], thread: [Spot], at: Size) {
-  require start.is_prefix_of(thread), at < start.size
-  claim sides(board, start)[at] == sides(board, thread)[at]
-
-  if at > 0 { start_keeps_its_sides(board, start, thread, at - 1) }
-}
