@@ -26,8 +26,20 @@ browser, on A4 or US Letter.
 | `--grade NAME` | one of the grades below | harder every three trials |
 | `--socks N` | socks on a sheet, 5 to 9 | 5, 6, 7 or 9, by grade |
 | `--hints` | also save hint pages | no hints |
+| `--stitched N` | draw the answer's first N steps on the puzzle, 1 to 8 | no thread |
 
 It exits with 2 for a bad command line, and with 1 if it can't save.
+
+## A start for a newcomer
+
+With `--stitched 4`, each puzzle sheet has the answer's first four steps drawn from the needle, as
+they are on the answer sheet. It's the same puzzle under the same name, so it replaces a plain copy,
+and a plain run replaces it. Answer sheets and hint pages don't change.
+
+**You may get fewer steps than you ask for.** The first steps can hold all that's hard about a
+puzzle, so a sheet gets only as many as leave its grade true, which may be none. The sheet and the
+printed line say how many are drawn. Routine puzzles have no lower grade to fall to. About half of
+the others take all eight.
 
 ## Hints
 
@@ -60,6 +72,9 @@ states them. They cover the calls that return, and stop short of the SVG.
 - **No hint leads you astray.** On those same boards, the step that a hint rules out, or the side
   that it gives, is true of every solution. So are the thread and the sides that are known before it.
   Its reason, its wording and its page's picture are only tested.
+- **Stitched steps are the start of the answer,** on the same sides, and no more than were asked for.
+  They're the most after which the program's solver still needs just the puzzle's grade. Handing
+  them to the solver, drawing them, and printing how many there are, are only tested.
 - A puzzle's grade is the lowest at which the program's solver finishes it. That the solver's
   techniques are the printed ones is only tested.
 - The code that judges a thread accepts just those that obey the rules.
@@ -90,7 +105,7 @@ states them. They cover the calls that return, and stop short of the SVG.
     conclusion names (test/methods.py)
   - each demand in the margin is the number on its sock, each finding is true of the drawn thread,
     each rival is a sock that touches, and no pattern, complaint or history is shared (test/margins.py)
-  - the puzzle shows no thread, the ink is black, and text stays on the page and doesn't overlap
+  - a plain puzzle shows no thread, the ink is black, and text stays on the page and doesn't overlap
 
   The scripts hold a copy of the printed rules and methods, and fail if the sheet's words change.
   That their code means what those words say is for a reader to judge.
@@ -105,13 +120,19 @@ states them. They cover the calls that return, and stop short of the SVG.
   - the ink is black, and no type overlaps, crosses the fold or is smaller than the footer's
 
   Twelve of the longest hint fit on a page, as do all the methods (src/hint_sheet.tests).
-- The ink. test/drawings.py measures the figures of 8 trials, and checks that:
+- The stitched sheets. test/stitched.py reads 13 trials back from the SVG, and checks that:
+  - the thread is the start of the answer sheet's, with its rings, and stops in the middle of a square
+  - the caption and the printed line have the number of steps that are drawn, and no text overlaps
+  - from those steps, the printed methods need just the printed grade, and any more of the steps
+    that were asked for would lower it
+  - the notes are a plain run's, as are the answer sheet and hint pages, byte for byte
+- The ink. test/drawings.py measures the figures of 9 trials, and checks that:
   - nothing but thread comes within a twentieth of a square of a hole, even on a heel, toe or cuff
   - a sock's outline is unbroken, but for the rings where the thread crosses it
   - none of the 12 patterns has a ring in it, or is close in shape to a hole or the knot
 - Saving (src/main.tests). One puzzle doesn't replace another. A full or failing disk, a power cut
   and two runs at once neither cost a sheet that was right, nor put a puzzle beside another's answer.
-  The same goes for hint pages.
+  The same goes for hint pages, and for a plain or stitched sheet that the other is replacing.
 - That a puzzle is always found: the maker tries new piles until one works.
 
 How hard each grade feels to a person hasn't been tested.
@@ -121,6 +142,7 @@ How hard each grade feels to a person hasn't been tested.
 `pile` packs the socks, and `draft` runs a thread through them. `maker` alters that thread until
 `deduce` can recover it at the right grade, and `puzzle` certifies the result against `rules` and
 `search`. `trial` adds the notes, and `puzzle_sheet` and `answer_sheet` lay out the pages.
+`head_start` chooses the steps that are stitched for a newcomer.
 `hints` retraces the solver's steps, `hint_words` explains each, `progress` draws the work so far,
 and `hint_sheet` lays out their pages.
 
