@@ -63,30 +63,32 @@ and counts its uses.
 
 ## How sure it is
 
-**Proved.** These are about the board that the program holds, and the rules as src/solution.stet
-states them. They cover the calls that return, and stop short of the SVG.
-- **No other thread solves a puzzle.** The search misses no solution of any board, and a puzzle is
-  only kept if the search finds its answer and nothing else.
-- **The solver never guesses.** Each step that it draws or rules out is true of all of a board's
-  solutions, however many it has, on any board whose knot isn't on the needle.
-- **No hint leads you astray.** On those same boards, the step that a hint rules out, or the side
-  that it gives, is true of every solution. So are the thread and the sides that are known before it.
-  Its reason, its wording and its page's picture are only tested.
-- **Stitched steps are the start of the answer,** on the same sides, and no more than were asked for.
-  They're the most after which the program's solver still needs just the puzzle's grade. Handing
-  them to the solver, drawing them, and printing how many there are, are only tested.
-- A puzzle's grade is the lowest at which the program's solver finishes it. That the solver's
-  techniques are the printed ones is only tested.
+**Proved.** The proofs are about the puzzle as the program holds it, and the rules as
+src/solution.stet states them. Reading your options, and all that's drawn or worded on a page, are
+only tested. Nothing proves that a run finishes.
+- **No other thread solves a puzzle.** A search is run on every puzzle, and has to find just its
+  answer. That search is proved to miss no solution.
+- **You never have to guess.** The proved part is that the program's solver finishes every puzzle, and
+  never draws or rules out a step wrongly. That it uses only the printed deductions, with no trial and
+  error, is only tested.
+- **A puzzle's grade is the lowest at which that solver finishes it.** Which deductions the solver
+  makes at each grade is only tested.
+- **No hint leads you astray.** The step that a hint rules out, or the side that it gives, is true of
+  the answer. So is the work that's known before it. That its reason is right, and that there are
+  enough hints to finish the puzzle, are only tested.
+- **Stitched steps are the start of the answer,** on the same sides. You get as many as keep the
+  puzzle's grade, up to the number that you asked for, and that may be none. Working out the grade of
+  a partly stitched puzzle is only tested.
 - The code that judges a thread accepts just those that obey the rules.
 - Every sock is left for another sock between the two passes of one of its holes.
 - A puzzle has the number of socks that was asked for. At least two have a demand, and at least one
-  has none. It earns its grade (see NOTES.md), and if it has more than two demands, it wouldn't
-  without any one of them. Counting the solver's impasses, which that rests on, is only tested.
-- A pile of up to 12 columns and 13 rows is given squares of at least 10 mm, which fit its frame.
-  On a hint page it fits too, with squares of at least 6.2 mm, which keeps its labels as large as
-  the footer.
-- Fitting notes into a crowded margin drops none of their text but the asides. Putting the demand in
-  that text, and setting it in type, are only tested.
+  has none.
+- A puzzle earns its grade: the solver turns to that grade's deductions at least three times. If it has
+  more than two demands, it needs every one of them for that. Counting the times is only tested.
+- The size chosen for squares lets the pile fit its frame. It's at least 10 mm on a puzzle or an
+  answer sheet, and at least 6.2 mm on a hint page.
+- A crowded margin cuts nothing from a note but its closing aside, such as a sock's history. That
+  the notes then fit is only tested.
 - Morale never rises, and reaches 0% at trial 13.
 - No puzzle can be made without passing the checks below.
 
