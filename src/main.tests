@@ -451,3 +451,40 @@ test "wherever a save fails, another copy of the puzzle is left, unless the new 
     expect is_saved or passing < 100
   }
 }
+
+const first_line = "study-7-trial-001: routine, 5 socks\n"
+const first_hinted_line = "study-7-trial-001: routine, 5 socks, 3 hints on 1 page\n"
+const second_hinted_line = "study-7-trial-002: routine, 5 socks, 8 hints on 1 page\n"
+
+test "a folder whose path ends in /. is saved in, and made if it's missing" with scenarios {
+  (spelling, folder) = each(("out/.", "out"), ("new/./.", "new"))
+  with_tool(() => {
+    write_file("out/keep", "x")
+    expect run_command("{spelling} --seed 7 --trials 1") == CommandResult { stdout: first_line }
+    name = "{folder}/study-7-trial-001-routine-5"
+    expect Sheets { puzzle: saved("{name}.svg"), answer: saved("{name}-answer.svg") }
+      == first_sheets()
+    expect saved("out/keep") == "x"
+  })
+}
+
+test "./. is the working folder" with scenarios {
+  with_tool(() => {
+    expect run_command("./. --seed 7 --trials 2 --hints")
+      == CommandResult { stdout: first_hinted_line + second_hinted_line }
+    for number in 1..=2 {
+      for ending in ["", "-answer", "-hints-1"] {
+        expect saved("study-7-trial-00{number}-routine-5{ending}.svg").contains("TRIAL 00{number}")
+      }
+    }
+  })
+}
+
+test "a sheet that can't be saved is named, even if its folder's path ends in /." with scenarios {
+  with_tool(() => {
+    write_file("{sheet_file}/keep", "x")
+    result = run_command("out/. --seed 7 --trials 1")
+    expect result.exit_code == 1 and result.stdout == ""
+    expect result.stderr.contains("study-7-trial-001-routine-5.svg")
+  })
+}
