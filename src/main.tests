@@ -1,4 +1,5 @@
 // These tests run the real main on a simulated machine. Seed 7 finds its first two puzzles soon.
+import file_details
 import system { FakeDisk }
 import server/scenarios { CommandResult, main_host, read_file, run_command, write_file }
 
@@ -486,5 +487,24 @@ test "a sheet that can't be saved is named, even if its folder's path ends in /.
     result = run_command("out/. --seed 7 --trials 1")
     expect result.exit_code == 1 and result.stdout == ""
     expect result.stderr.contains("study-7-trial-001-routine-5.svg")
+  })
+}
+
+test "however a folder's path is spelled, the sheets go in that folder" with scenarios {
+  set_time_limit(120s)
+  (start, folder) = each(("out", "out"), ("/here/out", "out"), ("./link", "out"), ("new", "new"))
+
+  // Each of these leads back to where it began. A missing folder has no sub/.
+  detours: List<Text> = if folder == "out" { ["/", "/.", "/sub/.."] } else { ["/", "/."] }
+  spelling = start + each(detours) + each([""] + detours)
+  with_tool(() => {
+    write_file("out/sub/keep", "x")
+    main_host().run_function(() => file_details.make_symlink("out", "link"))
+    expect run_command("{spelling} --seed 7 --trials 1") == CommandResult { stdout: first_line }
+    expect main_host()
+        .edit_disk(disk => disk.files.keys())
+        .filter(path => path.ends_with(".svg"))
+        .sorted()
+      == [answer_file, sheet_file].map(path => path.replace("out/", "{folder}/"))
   })
 }
