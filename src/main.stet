@@ -32,8 +32,7 @@ fn plan_for(options: Options, seed: u64, number: TrialNumber) -> Plan {
 fn save_study(options: Options) {
   // A short seed is easy to copy from a printed sheet.
   seed = options.seed else u64(Random.below(1_000_000))
-  folder = options.folder.path()
-  io.make_folders(folder)
+  io.make_folders(options.folder.path())
   for number in options.first..options.first + options.trials {
     plan = plan_for(options, seed, number)
     name = "study-{seed}-trial-{number.zero_pad(3)}"
@@ -52,6 +51,9 @@ fn save_study(options: Options) {
       summary.add(", {all.size.with_noun("hint")} on {sheets.hint_pages.size.with_noun("page")}")
     }
 
+    // It's opened only now, since it may have been moved while the trial was being made.
+    folder = io.Folder.open_to_edit(options.folder.path())
+
     // The files are named for the whole plan, so that no two puzzles share them.
     save_trial(
       folder,
@@ -69,29 +71,29 @@ data Sheets { puzzle: Text, answer: Text, hint_pages: List<Text> = [] }
 // Wherever this stops, a sheet that was right is still there. Anything else under these names may
 // be another puzzle's, so it goes before it could be left beside one of this trial's sheets.
 // Any of the puzzle's `copies` is right too, so it stays until the new one takes its place.
-fn save_trial(folder: Path, name: Str, sheets: Sheets, copies: fn() -> List<Text>) {
-  puzzle_path: Path = "{folder}/{name}.svg"
-  var companions: List<(Path, Str)> = [("{folder}/{name}-answer.svg", sheets.answer)]
-  for at, svg in sheets.hint_pages { companions.push(("{folder}/{name}-hints-{at + 1}.svg", svg)) }
+fn save_trial(folder: io.Folder, name: Str, sheets: Sheets, copies: fn() -> List<Text>) {
+  puzzle_file = "{name}.svg"
+  var companions: List<(Text, Str)> = [("{name}-answer.svg", sheets.answer)]
+  for at, svg in sheets.hint_pages { companions.push(("{name}-hints-{at + 1}.svg", svg)) }
 
-  _lock = io.lock("{folder}/")  // Another run may be saving under the same names.
-  unsaved = companions.filter(((path, svg)) => not file_holds(path, svg))
-  for (path, _) in unsaved { io.remove(path) }
+  _lock = folder.lock()  // Another run may be saving under the same names.
+  unsaved = companions.filter(((file, svg)) => not file_holds(folder, file, svg))
+  for (file, _) in unsaved { folder.remove(file) }
   is_any_kept = unsaved.size < companions.size
   if is_any_kept
-      and not file_holds(puzzle_path, sheets.puzzle)
-      and not copies().any(svg => file_holds(puzzle_path, svg)) {
-    io.remove(puzzle_path)
+      and not file_holds(folder, puzzle_file, sheets.puzzle)
+      and not copies().any(svg => file_holds(folder, puzzle_file, svg)) {
+    folder.remove(puzzle_file)
   }
 
-  io.save(puzzle_path, sheets.puzzle)
-  for (path, svg) in unsaved { io.save(path, svg) }
+  folder.save(puzzle_file, sheets.puzzle)
+  for (file, svg) in unsaved { folder.save(file, svg) }
 }
 
 // Fails if it can't tell, since a file that can't be read may still be a good sheet.
-fn file_holds(path: Path, svg: Str) -> Bool {
-  found = io.stat_no_follow(path) else return false
-  found.kind is :file and found.size == svg.size and io.read(path) == svg.bytes
+fn file_holds(folder: io.Folder, file: Str, svg: Str) -> Bool {
+  found = folder.stat(file) else return false
+  found.kind is :file and found.size == svg.size and folder.read(file) == svg.bytes
 }
 
 fn main() -> u8 {

@@ -194,7 +194,7 @@ fn check_saving(prepared: Sheets, earlier: [Holding], mishap: Mishap) -> Bool {
   var sheets: List<(Text, Text)> = [(sheet_file, prepared.puzzle), (answer_file, prepared.answer)]
   for at, svg in prepared.hint_pages { sheets.push((hints_file(at + 1), svg)) }
   with Fs, Disk, FileInfo, FileControl = FakeDisk.new() {
-    io.make_folders("out")
+    folder = io.Folder.open_or_create("out")
     for at, (path, svg) in sheets {
       match earlier[at] {
         :nothing => {}
@@ -211,7 +211,7 @@ fn check_saving(prepared: Sheets, earlier: [Holding], mishap: Mishap) -> Bool {
     }
 
     var is_saved = true
-    save_trial("out", "study-7-trial-001-routine-5", prepared, () => [prepared.puzzle]) catch _ {
+    save_trial(folder, "study-7-trial-001-routine-5", prepared, () => [prepared.puzzle]) catch _ {
       is_saved = false
     }
 
@@ -434,14 +434,14 @@ test "wherever a save fails, another copy of the puzzle is left, unless the new 
   passing = each(0..=100)
   is_power_cut = each(false, true)
   with Fs, Disk, FileInfo, FileControl = FakeDisk.new() {
-    io.make_folders("out")
+    folder = io.Folder.open_or_create("out")
     Fs.write_file(sheet_file, "plain")
     Fs.write_file(answer_file, sheets.answer)
     io.sync_tree("out")
     if is_power_cut { Disk.power_loss_after = passing } else { Fs.failing_calls = [passing] }
 
     var is_saved = true
-    save_trial("out", "study-7-trial-001-routine-5", sheets, () => ["plain", "stitched"]) catch _ {
+    save_trial(folder, "study-7-trial-001-routine-5", sheets, () => ["plain", "stitched"]) catch _ {
       is_saved = false
     }
 
