@@ -508,3 +508,81 @@ test "however a folder's path is spelled, the sheets go in that folder" with sce
       == [answer_file, sheet_file].map(path => path.replace("out/", "{folder}/"))
   })
 }
+
+// Moves a file from out/ to keep/, and leaves a link to it.
+fn move_and_link(path: Str) {
+  kept = path.replace("out/", "keep/")
+  write_file(kept, saved(path))
+  replace_with_link(path, "../{kept}")
+}
+
+fn replace_with_link(path: Str, target: Str) {
+  scenarios.remove_file(path)
+  main_host().run_function(() => make_link(path, target))
+}
+
+fn make_link(path: Str, target: Str) {
+  file_details.make_symlink(system.any_path(target), system.any_path(path))
+}
+
+// What's in out/ with `part` in its name. An entry differs once it has been replaced or written to.
+fn entries(part: Str = "") -> List<io.Entry> {
+  main_host().run_function(() => io.list("out")).filter(entry => entry.name.contains(part))
+}
+
+fn link_refusal(path: Str) -> Text {
+  "socks: {path} is a symbolic link; remove it, or use another folder\n"
+}
+
+const two_hinted_trials = "out --seed 7 --trials 2 --hints"
+
+test "a rerun over linked sheets stops at the first trial, and leaves every link" with scenarios {
+  with_tool(() => {
+    expect run_command(two_hinted_trials).exit_code == 0
+    for path in saved_paths() { move_and_link(path) }
+    links = entries()
+    result = run_command(two_hinted_trials)
+    expect entries() == links and links.size == 6
+    expect result == CommandResult { exit_code: 1, stderr: link_refusal(sheet_file) }
+  })
+}
+
+test "a rerun with no room to write leaves a linked answer and hint page" with scenarios {
+  with_tool(() => {
+    expect run_command("out --seed 7 --trials 1 --hints").exit_code == 0
+    for path in [answer_file, hints_file(1)] { move_and_link(path) }
+    earlier = entries()
+    main_host().edit_disk(disk => { disk.free_bytes = 0 })
+    result = run_command("out --seed 7 --trials 1 --hints")
+    expect entries() == earlier
+    expect result == CommandResult { exit_code: 1, stderr: link_refusal(answer_file) }
+  })
+}
+
+test "a link to nothing stops its own trial, and the one before it is saved" with scenarios {
+  link = "out/study-7-trial-002-routine-5-answer.svg"
+  with_tool(() => {
+    expect run_command(two_hinted_trials).exit_code == 0
+    replace_with_link(link, "nothing")
+    second = entries("trial-002")
+    expect run_command(two_hinted_trials)
+      == CommandResult { exit_code: 1, stdout: first_hinted_line, stderr: link_refusal(link) }
+    expect entries("trial-002") == second and entries().size == 6
+  })
+}
+
+test "a link under a name that the run doesn't save to is left, and stops nothing" with scenarios {
+  (link, options) = each(
+    (hints_file(1), ""),
+    (hints_file(2), "--hints"),
+    ("out/study-7-trial-003-routine-5.svg", "--hints"),
+  )
+  with_tool(() => {
+    expect run_command(two_hinted_trials).exit_code == 0
+    replace_with_link(link, "nothing")
+    earlier = entries(link.trim_prefix("out/"))
+    result = run_command("out --seed 7 --trials 2 {options}")
+    expect result.exit_code == 0 and result.stderr == ""
+    expect entries(link.trim_prefix("out/")) == earlier and earlier.size == 1
+  })
+}
