@@ -65,6 +65,23 @@ fn save_study(options: Options) {
   }
 }
 
+// Nothing is removed or saved over until a look at its name has found that it's no symbolic link.
+claim before io.Folder.remove(_, file) inside save_trial { was_no_link(file) }
+claim before io.Folder.save(_, file) inside save_trial { was_no_link(file) }
+
+claim never uses files except [
+  files.read,
+  io.make_folders,
+  io.Folder.open_to_edit,
+  io.Folder.lock,
+  io.Folder.remove,
+  io.Folder.save,
+]
+
+spec fn was_no_link(file: Str) -> Bool {
+  any io.Folder.stat(_, name) returned found { name == file and found?.kind != :link }
+}
+
 // The SVG of all that's saved for one trial.
 data Sheets { puzzle: Text, answer: Text, hint_pages: List<Text> = [] }
 

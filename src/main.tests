@@ -586,3 +586,39 @@ test "a link under a name that the run doesn't save to is left, and stops nothin
     expect entries(link.trim_prefix("out/")) == earlier and earlier.size == 1
   })
 }
+
+test "whatever else a trial's names hold, and wherever the disk fails, a link leaves all as it was" {
+  set_time_limit(120s)
+  sheets = Sheets { puzzle: "own", answer: "own", hint_pages: ["own", "own"] }
+  paths: List<Text> = [sheet_file, answer_file, hints_file(1), hints_file(2)]
+
+  // Each name has a holding of its own, or else is a link to one. At least one is a link.
+  earlier = paths.map(_ => each(Holding.all))
+  links = each(1..16)
+  is_link = List.filled_by(4, at => (links >> at) & 1 == 1)
+  for passing in 0..=20 {
+    with Fs, Disk, FileInfo, FileControl = FakeDisk.new() {
+      folder = io.Folder.open_or_create("out")
+      for at, path in paths {
+        place = if is_link[at] { path.replace("out/", "keep/") } else { path }
+        if earlier[at] is not :nothing { Fs.write_file(place, earlier[at].name) }
+        if is_link[at] { make_link(path, "../{place}") }
+      }
+
+      (listing, files) = (folder.list(), Fs.files)
+      Fs.failing_calls = [passing]
+      var failure = ""
+      save_trial(folder, "study-7-trial-001-routine-5", sheets, () => ["own"]) catch e {
+        failure = "socks: {e}\n"
+      }
+
+      Fs.failing_calls = []
+      expect failure != "" and folder.list() == listing and Fs.files == files
+
+      // The last fault comes too late, so every step has had one.
+      if passing == 20 {
+        expect failure == link_refusal(paths[is_link.find(true) else panic("none")])
+      }
+    }
+  }
+}
