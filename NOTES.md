@@ -36,14 +36,15 @@
    Nor does a run with `--hints` newly pair a trial's sheets with another puzzle's hint pages.
 9. Making one puzzle never replaces or removes the sheets of one with another seed, number, grade or
    number of socks.
-10. Running the same command again never costs me a sheet or a hint page that it made before, even
-    if it fails.
+10. Running the same command again never costs me a sheet or a hint page that it made before, or a
+    link to one, even if it fails.
 11. Every hint, and its reason, is true, and follows by the deduction that it names from the puzzle,
     EXITS and the hints before it.
 12. EXITS and the hints together finish the puzzle.
 13. A hint page's picture shows nothing that isn't yet known before its first hint.
 14. The thread on a puzzle sheet is the start of its answer, on the right sides.
 15. The sheet and the printed line tell me truly how many steps are drawn.
+16. A run never changes or removes a symbolic link under a sheet's name, and never writes through one.
 
 ## Other rules that a user would notice
 - Every sheet has at least two socks with a demand, and at least one without. Beyond two, a demand
@@ -57,7 +58,10 @@
 - Morale depends only on the trial's number. It reaches 0% at trial 13, and stays there.
 - A sheet's footer has the options that make it again.
 - A file that already holds just what a run would save survives, wherever the run fails. Anything
-  else under a name that it saves to is replaced. If a file can't be read to tell which, the run fails.
+  else under a name that it saves to is replaced, unless it's a symbolic link. If a file can't be read
+  to tell which, the run fails.
+- If several of a trial's names are links, the message names only the first: the puzzle's, then the
+  answer's, then the hint pages'. Links are looked for once the trial has been made, just before it's saved.
 - A rerun always writes the puzzle again, so it fails if there's no room, even when both sheets are right.
 - A run that stops partway may leave one of a trial's sheets without the other. Running it again makes both.
 - A stitched sheet's footer has the N that was asked for, even if fewer steps are drawn. If none is,

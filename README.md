@@ -30,6 +30,11 @@ browser, on A4 or US Letter.
 
 It exits with 2 for a bad command line, and with 1 if it can't save.
 
+**Sheets can't be symbolic links.** If any name that a trial would be saved under is a link, wherever
+it leads, the run stops there with exit 1, before it changes any of that trial's files. The message
+names the link: remove it, or use another folder. Earlier trials stay saved. Links under other names
+don't matter, and the folder itself may be one.
+
 ## A start for a newcomer
 
 With `--stitched 4`, each puzzle sheet has the answer's first four steps drawn from the needle, as
@@ -89,6 +94,9 @@ only tested. Nothing proves that a run finishes.
   answer sheet, and at least 6.2 mm on a hint page.
 - A crowded margin cuts nothing from a note but its closing aside, such as a sock's history. That
   the notes then fit is only tested.
+- A run removes or saves over a name only after it has looked, and found no symbolic link there. That
+  doesn't cover a link that another program makes in the moment after the look. That a link stops the
+  whole trial is only tested.
 - Morale never rises, and reaches 0% at trial 13.
 - No puzzle can be made without passing the checks below.
 
@@ -134,7 +142,8 @@ only tested. Nothing proves that a run finishes.
   - none of the 12 patterns has a ring in it, or is close in shape to a hole or the knot
 - Saving (src/main.tests). One puzzle doesn't replace another. A full or failing disk, a power cut
   and two runs at once neither cost a sheet that was right, nor put a puzzle beside another's answer.
-  The same goes for hint pages, and for a plain or stitched sheet that the other is replacing.
+  The same goes for hint pages, and for a plain or stitched sheet that the other is replacing. A link under any
+  of a trial's names leaves all of its files as they were. The folder's path may be spelled with dots.
 - That a puzzle is always found: the maker tries new piles until one works.
 
 How hard each grade feels to a person hasn't been tested.

@@ -1,6 +1,7 @@
 // One Needle, Several Socks: a maker of printable thread puzzles.
 import cli
 import io
+import system
 import ./answer_sheet
 import ./grades { Grade }
 import ./head_start { StepCount }
@@ -85,6 +86,7 @@ spec fn was_no_link(file: Str) -> Bool {
 // The SVG of all that's saved for one trial.
 data Sheets { puzzle: Text, answer: Text, hint_pages: List<Text> = [] }
 
+// If any of the trial's names is a symbolic link, this fails before it changes anything.
 // Wherever this stops, a sheet that was right is still there. Anything else under these names may
 // be another puzzle's, so it goes before it could be left beside one of this trial's sheets.
 // Any of the puzzle's `copies` is right too, so it stays until the new one takes its place.
@@ -94,6 +96,13 @@ fn save_trial(folder: io.Folder, name: Str, sheets: Sheets, copies: fn() -> List
   for at, svg in sheets.hint_pages { companions.push(("{name}-hints-{at + 1}.svg", svg)) }
 
   _lock = folder.lock()  // Another run may be saving under the same names.
+  refuse_link(folder, puzzle_file)
+  for at, (file, _) in companions {
+    invariant every earlier in 0..at { was_no_link(companions[earlier].0) }
+
+    refuse_link(folder, file)
+  }
+
   unsaved = companions.filter(((file, svg)) => not file_holds(folder, file, svg))
   for (file, _) in unsaved { folder.remove(file) }
   is_any_kept = unsaved.size < companions.size
@@ -105,6 +114,20 @@ fn save_trial(folder: io.Folder, name: Str, sheets: Sheets, copies: fn() -> List
 
   folder.save(puzzle_file, sheets.puzzle)
   for (file, svg) in unsaved { folder.save(file, svg) }
+}
+
+data LinkInTheWay { path: Text }
+
+LinkInTheWay is Shown {
+  fn text(self) -> LogLine {
+    "{system.unquoted_line(@path)} is a symbolic link; remove it, or use another folder"
+  }
+}
+
+fn refuse_link(folder: io.Folder, file: Str) {
+  claim if succeeds { was_no_link(file) }
+
+  if folder.stat(file)?.kind == :link { fail LinkInTheWay { path: folder.name_of(file) } }
 }
 
 // Fails if it can't tell, since a file that can't be read may still be a good sheet.
