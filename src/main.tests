@@ -622,3 +622,33 @@ test "whatever else a trial's names hold, and wherever the disk fails, a link le
     }
   }
 }
+
+fn twin_warning(file: Str) -> Text {
+  "socks: warning: out/{file} and the trial just saved may be nearly the same puzzle; "
+    + "another seed avoids this\n"
+}
+
+test "one trial at a second grade warns of the first" with scenarios {
+  set_time_limit(120s)
+  command = "out --seed 63 --first 2 --trials 1 --socks 5 --grade"
+  with_tool(() => {
+    expect run_command("{command} routine")
+      == CommandResult { stdout: "study-63-trial-002: routine, 5 socks\n" }
+    routine = entries()
+    expect run_command("{command} awkward") == CommandResult {
+      stdout: "study-63-trial-002: awkward, 5 socks\n",
+      stderr: twin_warning("study-63-trial-002-routine-5.svg"),
+    }
+
+    expect entries("routine") == routine and entries("awkward").size == 2
+  })
+}
+
+test "each other grade's puzzle gets its own warning, whatever it holds" with scenarios {
+  twins = ["study-7-trial-001-awkward-5.svg", "study-7-trial-001-grave-5.svg"]
+  with_tool(() => {
+    for file in twins { write_file("out/{file}", "x") }
+    expect run_command("out --seed 7 --trials 1")
+      == CommandResult { stdout: first_line, stderr: twins.map(twin_warning).join("") }
+  })
+}
