@@ -62,6 +62,8 @@
   to tell which, the run fails.
 - If several of a trial's names are links, the message names only the first: the puzzle's, then the
   answer's, then the hint pages'. Links are looked for once the trial has been made, just before it's saved.
+- The warning about another grade follows its trial's line, easiest grade first. A link or a folder
+  under that name counts as a sheet. A name that can't be looked up gets no warning, and stops nothing.
 - A rerun always writes the puzzle again, so it fails if there's no room, even when both sheets are right.
 - A run that stops partway may leave one of a trial's sheets without the other. Running it again makes both.
 - A stitched sheet's footer has the N that was asked for, even if fewer steps are drawn. If none is,

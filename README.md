@@ -35,6 +35,11 @@ it leads, the run stops there with exit 1, before it changes any of that trial's
 names the link: remove it, or use another folder. Earlier trials stay saved. Links under other names
 don't matter, and the folder itself may be one.
 
+**One seed at two grades can give nearly the same puzzle,** if the trial's number and the socks are
+the same too. One's answer then gives the other away, so use another seed for each grade. When a trial
+is saved, a line on standard error names each such puzzle sheet in the folder. That goes by the names
+alone, so it doesn't tell how alike the two are, or know of sheets that you keep elsewhere.
+
 ## A start for a newcomer
 
 With `--stitched 4`, each puzzle sheet has the answer's first four steps drawn from the needle, as
@@ -144,6 +149,7 @@ only tested. Nothing proves that a run finishes.
   and two runs at once neither cost a sheet that was right, nor put a puzzle beside another's answer.
   The same goes for hint pages, and for a plain or stitched sheet that the other is replacing. A link under any
   of a trial's names leaves all of its files as they were. The folder's path may be spelled with dots.
+- That the warning names just the puzzle sheets that differ only in grade (src/main.tests).
 - That a puzzle is always found: the maker tries new piles until one works.
 
 How hard each grade feels to a person hasn't been tested.

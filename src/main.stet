@@ -36,7 +36,6 @@ fn save_study(options: Options) {
   io.make_folders(options.folder.path())
   for number in options.first..options.first + options.trials {
     plan = plan_for(options, seed, number)
-    name = "study-{seed}-trial-{number.zero_pad(3)}"
     prepared = trial.prepare(plan)
     start = options.stitched.map(wanted => head_start.for_puzzle(prepared.puzzle, wanted))
     var sheets = Sheets {
@@ -54,15 +53,32 @@ fn save_study(options: Options) {
 
     // It's opened only now, since it may have been moved while the trial was being made.
     folder = io.Folder.open_to_edit(options.folder.path())
+    save_trial(folder, file_stem(plan), sheets, () => puzzle_sheet.every_copy(prepared))
+    Console.print("{trial_name(plan)}: {summary}")
+    warn_of_twins(folder, plan)
+  }
+}
 
-    // The files are named for the whole plan, so that no two puzzles share them.
-    save_trial(
-      folder,
-      "{name}-{plan.grade.name}-{plan.sock_count}",
-      sheets,
-      () => puzzle_sheet.every_copy(prepared),
-    )
-    Console.print("{name}: {summary}")
+fn trial_name(plan: Plan) -> Text { "study-{plan.seed}-trial-{plan.number.zero_pad(3)}" }
+
+// The files are named for the whole plan, so that no two puzzles share them.
+fn file_stem(plan: Plan) -> Text { "{trial_name(plan)}-{plan.grade.name}-{plan.sock_count}" }
+
+// Plans that differ only in grade use the same random numbers, so one's answer may spoil the other.
+fn warn_of_twins(folder: io.Folder, plan: Plan) {
+  claim never uses files except [files.read]
+
+  for grade in Grade.all {
+    if grade == plan.grade { continue }
+    file = "{file_stem(Plan { ..plan, grade })}.svg"
+
+    // A warning never changes the exit status, so a name that can't be looked up gets none.
+    is_there = folder.exists(file) catch _ { false }
+    if is_there {
+      twin = system.unquoted_line(folder.name_of(file))
+      risk: LogLine = "{twin} and the trial just saved may be nearly the same puzzle"
+      Log.line("socks: warning: {risk}; another seed avoids this")
+    }
   }
 }
 
