@@ -14,9 +14,11 @@ sheet has the full rules and a worked example.
 
 The first run saves twelve trials in the folder `study`, as `study-1-trial-001-routine-5.svg`,
 `study-1-trial-001-routine-5-answer.svg` and so on. Each name has the seed, the trial's number, its
-grade and its number of socks. The trials get harder as the experimenter's morale declines. One
-usually takes a second or two to make, and now and then half a minute. Print the sheets from a
-browser, on A4 or US Letter.
+grade and its number of socks. The trials get harder as the experimenter's morale declines. Print
+the sheets from a browser, on A4 or US Letter.
+
+A trial usually takes a second or two to make, but **there's no limit, and a rare one takes minutes.**
+Its line appears only once it's saved, so a run that's silent for that long hasn't hung.
 
 | Option | Meaning | By default |
 |-|-|-|
