@@ -1,11 +1,7 @@
 # Notes
 
 ## Open questions about the spec
-- **What should `--stitched N` do if N steps would make the puzzle easier than its grade?** That's
-  common above routine: with six steps given, seed 1's trial 6 is routine, and not awkward. The
-  puzzle, its names and its answer sheet have to stay the same, so for now rule 4 wins. The sheet
-  gets the most steps, up to N, that keep its grade, which may be none. The other way is to stitch
-  all N, and have rule 4 speak only of the plain sheet.
+None.
 
 ## Settled by the owner
 - **Which squares are "every square"?** Every square of every sock. The socks make one pile
@@ -20,6 +16,8 @@
 - **How long may a puzzle take to make?** There's no bound.
 - **Should a run replace another puzzle's files?** No. Their names have the seed, the trial's number,
   the grade and the number of socks. Files under the older, shorter names are left alone.
+- **What if `--stitched N` would make a puzzle easier than its grade?** The grade stays true. The
+  sheet gets the most steps, up to N, that keep it, even none.
 
 ## Rules that must always hold
 1. The answer sheet shows a thread that obeys every rule printed on the puzzle.
