@@ -43,6 +43,8 @@ None.
 14. The thread on a puzzle sheet is the start of its answer, on the right sides.
 15. The sheet and the printed line tell me truly how many steps are drawn.
 16. A run never changes or removes a symbolic link under a sheet's name, and never writes through one.
+17. The same seed and options always give the same sheets, byte for byte, so a footer that's already
+    printed makes its sheet again.
 
 ## Other rules that a user would notice
 - Every sheet has at least two socks with a demand, and at least one without. Beyond two, a demand

@@ -152,6 +152,7 @@ only tested. Nothing proves that a run finishes.
   The same goes for hint pages, and for a plain or stitched sheet that the other is replacing. A link under any
   of a trial's names leaves all of its files as they were. The folder's path may be spelled with dots.
 - That the warning names just the puzzle sheets that differ only in grade (src/main.tests).
+- That a seed's sheets never change. test/replication.py holds digests of 8 trials' files.
 - That a puzzle is always found: the maker tries new piles until one works.
 
 How hard each grade feels to a person hasn't been tested.
