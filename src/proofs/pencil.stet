@@ -118,6 +118,8 @@ proof fn loop_is_unused(pencil: Pencil, course: Course, id: LinkId) {
   }
 
   at = course.step_of(id)
+
+  // The course takes this link just once.
   prove every other in 0..course.steps.size { other == at or course.steps[other] != id }
 
   // This link is only one of the steps that are still open.
