@@ -149,8 +149,9 @@ only tested. Nothing proves that a run finishes.
   - none of the 12 patterns has a ring in it, or is close in shape to a hole or the knot
 - Saving (src/main.tests). One puzzle doesn't replace another. A full or failing disk, a power cut
   and two runs at once neither cost a sheet that was right, nor put a puzzle beside another's answer.
-  The same goes for hint pages, and for a plain or stitched sheet that the other is replacing. A link under any
-  of a trial's names leaves all of its files as they were. The folder's path may be spelled with dots.
+  The same goes for hint pages, and for a plain or stitched sheet that the other is replacing.
+  A link under any of a trial's names leaves all of its files as they were. The sheets go in the
+  right folder, even if its path is spelled with dots or goes through a link.
 - That the warning names just the puzzle sheets that differ only in grade (src/main.tests).
 - That a seed's sheets never change. test/replication.py holds digests of 8 trials' files.
 - That a puzzle is always found: the maker tries new piles until one works.
