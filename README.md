@@ -59,7 +59,8 @@ With `--hints`, each trial also gets `study-1-trial-004-awkward-6-hints-1.svg`, 
 so on. They have a hint for each of the solver's steps other than EXITS, twelve to a page. Fold a
 page back along its dashed line, and you see only nudges: a deduction, and a square to look at, such
 as `r4c3` for row 4 and column 3. Behind the fold is what follows, and why. Each page has a picture
-of the work before its first hint, so you can find your page, or your mistake.
+of the work before its first hint, so you can find your page, or your mistake. The puzzle and its
+answer sheet are the same with or without hints.
 
 ## Grades
 
