@@ -3,6 +3,7 @@ import cli
 import io
 import system
 import ./answer_sheet
+import ./file_names
 import ./grades { Grade }
 import ./head_start { StepCount }
 import ./hint_sheet
@@ -10,6 +11,7 @@ import ./hints
 import ./pile { SockCount }
 import ./puzzle_sheet
 import ./trial { Plan, TrialNumber }
+import ./twins
 
 // Saves a study of thread puzzles in FOLDER, as an SVG sheet and an answer sheet for each trial.
 data Options {
@@ -53,32 +55,9 @@ fn save_study(options: Options) {
 
     // It's opened only now, since it may have been moved while the trial was being made.
     folder = io.Folder.open_to_edit(options.folder.path())
-    save_trial(folder, file_stem(plan), sheets, () => puzzle_sheet.every_copy(prepared))
-    Console.print("{trial_name(plan)}: {summary}")
-    warn_of_twins(folder, plan)
-  }
-}
-
-fn trial_name(plan: Plan) -> Text { "study-{plan.seed}-trial-{plan.number.zero_pad(3)}" }
-
-// The files are named for the whole plan, so that no two puzzles share them.
-fn file_stem(plan: Plan) -> Text { "{trial_name(plan)}-{plan.grade.name}-{plan.sock_count}" }
-
-// Plans that differ only in grade use the same random numbers, so one's answer may spoil the other.
-fn warn_of_twins(folder: io.Folder, plan: Plan) {
-  claim never uses files except [files.read]
-
-  for grade in Grade.all {
-    if grade == plan.grade { continue }
-    file = "{file_stem(Plan { ..plan, grade })}.svg"
-
-    // A warning never changes the exit status, so a name that can't be looked up gets none.
-    is_there = folder.exists(file) catch _ { false }
-    if is_there {
-      twin = system.unquoted_line(folder.name_of(file))
-      risk: LogLine = "{twin} and the trial just saved may be nearly the same puzzle"
-      Log.line("socks: warning: {risk}; another seed avoids this")
-    }
+    save_trial(folder, plan, sheets, () => puzzle_sheet.every_copy(prepared))
+    Console.print("{file_names.trial_name(plan)}: {summary}")
+    twins.warn(folder, plan)
   }
 }
 
@@ -106,10 +85,10 @@ data Sheets { puzzle: Text, answer: Text, hint_pages: List<Text> = [] }
 // Wherever this stops, a sheet that was right is still there. Anything else under these names may
 // be another puzzle's, so it goes before it could be left beside one of this trial's sheets.
 // Any of the puzzle's `copies` is right too, so it stays until the new one takes its place.
-fn save_trial(folder: io.Folder, name: Str, sheets: Sheets, copies: fn() -> List<Text>) {
-  puzzle_file = "{name}.svg"
-  var companions: List<(Text, Str)> = [("{name}-answer.svg", sheets.answer)]
-  for at, svg in sheets.hint_pages { companions.push(("{name}-hints-{at + 1}.svg", svg)) }
+fn save_trial(folder: io.Folder, plan: Plan, sheets: Sheets, copies: fn() -> List<Text>) {
+  puzzle_file = file_names.puzzle(plan)
+  var companions: List<(Text, Str)> = [(file_names.answer(plan), sheets.answer)]
+  for at, svg in sheets.hint_pages { companions.push((file_names.hint_page(plan, at + 1), svg)) }
 
   _lock = folder.lock()  // Another run may be saving under the same names.
   refuse_link(folder, puzzle_file)

@@ -59,6 +59,7 @@ test "a folder that can't be made exits with 1" with scenarios {
   })
 }
 
+const first_plan = Plan { seed: 7, number: 1, grade: :routine, sock_count: 5 }
 const sheet_file = "out/study-7-trial-001-routine-5.svg"
 const answer_file = "out/study-7-trial-001-routine-5-answer.svg"
 
@@ -176,7 +177,7 @@ test "a rerun with no room to write leaves both sheets" with scenarios {
 }
 
 fn first_sheets() -> Sheets {
-  prepared = trial.prepare(Plan { seed: 7, number: 1, grade: :routine, sock_count: 5 })
+  prepared = trial.prepare(first_plan)
   Sheets { puzzle: puzzle_sheet.svg(prepared), answer: answer_sheet.svg(prepared) }
 }
 
@@ -211,9 +212,7 @@ fn check_saving(prepared: Sheets, earlier: [Holding], mishap: Mishap) -> Bool {
     }
 
     var is_saved = true
-    save_trial(folder, "study-7-trial-001-routine-5", prepared, () => [prepared.puzzle]) catch _ {
-      is_saved = false
-    }
+    save_trial(folder, first_plan, prepared, () => [prepared.puzzle]) catch _ { is_saved = false }
 
     if mishap is :power_cut(passing) { Disk.restart(passing) }
 
@@ -441,9 +440,7 @@ test "wherever a save fails, another copy of the puzzle is left, unless the new 
     if is_power_cut { Disk.power_loss_after = passing } else { Fs.failing_calls = [passing] }
 
     var is_saved = true
-    save_trial(folder, "study-7-trial-001-routine-5", sheets, () => ["plain", "stitched"]) catch _ {
-      is_saved = false
-    }
+    save_trial(folder, first_plan, sheets, () => ["plain", "stitched"]) catch _ { is_saved = false }
 
     if is_power_cut { Disk.restart(passing) }
 
@@ -608,9 +605,7 @@ test "whatever else a trial's names hold, and wherever the disk fails, a link le
       (listing, files) = (folder.list(), Fs.files)
       Fs.failing_calls = [passing]
       var failure = ""
-      save_trial(folder, "study-7-trial-001-routine-5", sheets, () => ["own"]) catch e {
-        failure = "socks: {e}\n"
-      }
+      save_trial(folder, first_plan, sheets, () => ["own"]) catch e { failure = "socks: {e}\n" }
 
       Fs.failing_calls = []
       expect failure != "" and folder.list() == listing and Fs.files == files
