@@ -1,17 +1,33 @@
 // One Needle, Several Socks: a maker of printable thread puzzles.
 import cli
 import io
-import system
 import ./answer_sheet
 import ./file_names
 import ./grades { Grade }
 import ./head_start { StepCount }
 import ./hint_sheet
 import ./hints
+import ./links { was_no_link }
 import ./pile { SockCount }
 import ./puzzle_sheet
+import ./saving { Sheets, save_trial }
 import ./trial { Plan, TrialNumber }
 import ./twins
+
+// These claims are about the whole program, so they have to be in main's file. It changes files
+// only by the calls that are listed, and removes or saves only inside save_trial, once a look at
+// the name has found that it's no symbolic link.
+claim before io.Folder.remove(_, file) inside save_trial { was_no_link(file) }
+claim before io.Folder.save(_, file) inside save_trial { was_no_link(file) }
+
+claim never uses files except [
+  files.read,
+  io.make_folders,
+  io.Folder.open_to_edit,
+  io.Folder.lock,
+  io.Folder.remove,
+  io.Folder.save,
+]
 
 // Saves a study of thread puzzles in FOLDER, as an SVG sheet and an answer sheet for each trial.
 data Options {
@@ -59,76 +75,6 @@ fn save_study(options: Options) {
     Console.print("{file_names.trial_name(plan)}: {summary}")
     twins.warn(folder, plan)
   }
-}
-
-// Nothing is removed or saved over until a look at its name has found that it's no symbolic link.
-claim before io.Folder.remove(_, file) inside save_trial { was_no_link(file) }
-claim before io.Folder.save(_, file) inside save_trial { was_no_link(file) }
-
-claim never uses files except [
-  files.read,
-  io.make_folders,
-  io.Folder.open_to_edit,
-  io.Folder.lock,
-  io.Folder.remove,
-  io.Folder.save,
-]
-
-spec fn was_no_link(file: Str) -> Bool {
-  any io.Folder.stat(_, name) returned found { name == file and found?.kind != :link }
-}
-
-// The SVG of all that's saved for one trial.
-data Sheets { puzzle: Text, answer: Text, hint_pages: List<Text> = [] }
-
-// If any of the trial's names is a symbolic link, this fails before it changes anything.
-// Wherever this stops, a sheet that was right is still there. Anything else under these names may
-// be another puzzle's, so it goes before it could be left beside one of this trial's sheets.
-// Any of the puzzle's `copies` is right too, so it stays until the new one takes its place.
-fn save_trial(folder: io.Folder, plan: Plan, sheets: Sheets, copies: fn() -> List<Text>) {
-  puzzle_file = file_names.puzzle(plan)
-  var companions: List<(Text, Str)> = [(file_names.answer(plan), sheets.answer)]
-  for at, svg in sheets.hint_pages { companions.push((file_names.hint_page(plan, at + 1), svg)) }
-
-  _lock = folder.lock()  // Another run may be saving under the same names.
-  refuse_link(folder, puzzle_file)
-  for at, (file, _) in companions {
-    invariant every earlier in 0..at { was_no_link(companions[earlier].0) }
-
-    refuse_link(folder, file)
-  }
-
-  unsaved = companions.filter(((file, svg)) => not file_holds(folder, file, svg))
-  for (file, _) in unsaved { folder.remove(file) }
-  is_any_kept = unsaved.size < companions.size
-  if is_any_kept
-      and not file_holds(folder, puzzle_file, sheets.puzzle)
-      and not copies().any(svg => file_holds(folder, puzzle_file, svg)) {
-    folder.remove(puzzle_file)
-  }
-
-  folder.save(puzzle_file, sheets.puzzle)
-  for (file, svg) in unsaved { folder.save(file, svg) }
-}
-
-data LinkInTheWay { path: Text }
-
-LinkInTheWay is Shown {
-  fn text(self) -> LogLine {
-    "{system.unquoted_line(@path)} is a symbolic link; remove it, or use another folder"
-  }
-}
-
-fn refuse_link(folder: io.Folder, file: Str) {
-  claim if succeeds { was_no_link(file) }
-
-  if folder.stat(file)?.kind == :link { fail LinkInTheWay { path: folder.name_of(file) } }
-}
-
-// Fails if it can't tell, since a file that can't be read may still be a good sheet.
-fn file_holds(folder: io.Folder, file: Str, svg: Str) -> Bool {
-  found = folder.stat(file) else return false
-  found.kind is :file and found.size == svg.size and folder.read(file) == svg.bytes
 }
 
 fn main() -> u8 {
