@@ -1,16 +1,13 @@
 // One Needle, Several Socks: a maker of printable thread puzzles.
 import cli
 import io
-import ./answer_sheet
-import ./file_names
 import ./grades { Grade }
 import ./head_start { StepCount }
-import ./hint_sheet
-import ./hints
 import ./links { was_no_link }
 import ./pile { SockCount }
+import ./printout
 import ./puzzle_sheet
-import ./saving { Sheets, save_trial }
+import ./saving { save_trial }
 import ./trial { Plan, TrialNumber }
 import ./twins
 
@@ -55,24 +52,12 @@ fn save_study(options: Options) {
   for number in options.first..options.first + options.trials {
     plan = plan_for(options, seed, number)
     prepared = trial.prepare(plan)
-    start = options.stitched.map(wanted => head_start.for_puzzle(prepared.puzzle, wanted))
-    var sheets = Sheets {
-      puzzle: puzzle_sheet.svg(prepared, start),
-      answer: answer_sheet.svg(prepared),
-    }
-
-    var summary = "{plan.grade.name}, {plan.sock_count} socks"
-    if start is some(given) { summary.add(", {given.steps().with_noun("step")} stitched") }
-    if options.hints {
-      all = hints.for_board(prepared.puzzle.board, plan.grade)
-      sheets.hint_pages = hint_sheet.pages(prepared, all)
-      summary.add(", {all.size.with_noun("hint")} on {sheets.hint_pages.size.with_noun("page")}")
-    }
+    made = printout.for_trial(prepared, options.stitched, options.hints)
 
     // It's opened only now, since it may have been moved while the trial was being made.
     folder = io.Folder.open_to_edit(options.folder.path())
-    save_trial(folder, plan, sheets, () => puzzle_sheet.every_copy(prepared))
-    Console.print("{file_names.trial_name(plan)}: {summary}")
+    save_trial(folder, plan, made.sheets, () => puzzle_sheet.every_copy(prepared))
+    Console.print(made.line)
     twins.warn(folder, plan)
   }
 }

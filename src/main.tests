@@ -2,6 +2,8 @@
 import file_details
 import system { FakeDisk }
 import server/scenarios { CommandResult, main_host, read_file, run_command, write_file }
+import ./answer_sheet
+import ./saving { Sheets }
 
 fn with_tool(scene: fn()) {
   scenarios.run(main, autostart: false, files: [("taken", "a file")], scene)
