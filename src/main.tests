@@ -1,8 +1,11 @@
-// These tests run the real main on a simulated machine. Seed 7 finds its first two puzzles soon.
+// These tests run the real main on a simulated machine.
 import file_details
-import system { FakeDisk }
 import server/scenarios { CommandResult, main_host, read_file, run_command, write_file }
-import ./answer_sheet
+import ./failing_disk { Holding, Mishap, attempt_save, holdings, make_link, short_sheets }
+import ./first_trial {
+  answer_file, first_hinted_line, first_line, first_sheets, hints_file, second_hinted_line,
+  sheet_file,
+}
 import ./saving { Sheets }
 
 fn with_tool(scene: fn()) {
@@ -19,9 +22,8 @@ fn saved_paths() -> List<Text> {
 
 test "a study is saved as numbered sheets, and each says how to make it again" with scenarios {
   with_tool(() => {
-    expect run_command("out --seed 7 --trials 2") == CommandResult {
-      stdout: "study-7-trial-001: routine, 5 socks\nstudy-7-trial-002: routine, 5 socks\n",
-    }
+    expect run_command("out --seed 7 --trials 2")
+      == CommandResult { stdout: "{first_line}study-7-trial-002: routine, 5 socks\n" }
 
     sheet = saved("out/study-7-trial-002-routine-5.svg")
     expect sheet.contains(">TRIAL 002<") and sheet.contains(">GRADE 1 OF 4: ROUTINE<")
@@ -60,10 +62,6 @@ test "a folder that can't be made exits with 1" with scenarios {
     expect result.exit_code == 1 and result.stderr.starts_with("socks: \"taken\"")
   })
 }
-
-const first_plan = Plan { seed: 7, number: 1, grade: :routine, sock_count: 5 }
-const sheet_file = "out/study-7-trial-001-routine-5.svg"
-const answer_file = "out/study-7-trial-001-routine-5-answer.svg"
 
 // Some other puzzle has been left under this trial's names.
 fn with_old_trial(scene: fn()) {
@@ -147,8 +145,7 @@ test "whatever has a name with no grade or number of socks is left alone" with s
   paths = ["out/study-7-trial-001.svg{inside}", "out/study-7-trial-001-answer.svg{inside}"]
   with_tool(() => {
     for path in paths { write_file(path, "old") }
-    expect run_command("out --seed 7 --trials 1")
-      == CommandResult { stdout: "study-7-trial-001: routine, 5 socks\n" }
+    expect run_command("out --seed 7 --trials 1") == CommandResult { stdout: first_line }
     for path in paths { expect saved(path) == "old" }
   })
 }
@@ -178,79 +175,43 @@ test "a rerun with no room to write leaves both sheets" with scenarios {
   })
 }
 
-fn first_sheets() -> Sheets {
-  prepared = trial.prepare(first_plan)
-  Sheets { puzzle: puzzle_sheet.svg(prepared), answer: answer_sheet.svg(prepared) }
+// Saves a trial over what its names hold, and checks what's left. Returns whether it was saved.
+fn check_saving(sheets: Sheets, earlier: [Holding], mishap: Mishap) -> Bool {
+  attempt = attempt_save(sheets, earlier, mishap)
+  (left, is_saved) = (attempt.left, attempt.failure is none)
+  for at, holding in left {
+    if is_saved or earlier[at] is :own { expect holding is :own }
+    if earlier[at] is :other_copy { expect holding is :own | :other_copy }
+  }
+
+  // A wrong pair remains only if it was there already, and the run stopped before it could be
+  // parted.
+  if left.has(:own) and left.has(:other) {
+    for at, holding in left { expect holding is :nothing or holding == earlier[at] }
+    expect mishap is not :no_room
+  }
+
+  is_saved
 }
 
-fn hints_file(number: Int) -> Text { "out/study-7-trial-001-routine-5-hints-{number}.svg" }
-
-// What's under one of a trial's names: nothing, just what the run would save, or something else.
-type Holding = nothing | own | other
-
-// The numbers are how many calls or changes get through first.
-type Mishap = no_room | failed_call(Int) | power_cut(Int)
-
-// Saves a trial over what the names of its puzzle, its answer and any hint pages hold, and checks
-// what's left. Returns whether the save succeeded.
-fn check_saving(prepared: Sheets, earlier: [Holding], mishap: Mishap) -> Bool {
-  var sheets: List<(Text, Text)> = [(sheet_file, prepared.puzzle), (answer_file, prepared.answer)]
-  for at, svg in prepared.hint_pages { sheets.push((hints_file(at + 1), svg)) }
-  with Fs, Disk, FileInfo, FileControl = FakeDisk.new() {
-    folder = io.Folder.open_or_create("out")
-    for at, (path, svg) in sheets {
-      match earlier[at] {
-        :nothing => {}
-        :own => Fs.write_file(path, svg)
-        :other => Fs.write_file(path, svg.replace("--seed 7", "--seed 8"))  // It's the same size.
-      }
+// Checks a save with a failed call, and with a power cut, at each of its steps.
+fn check_saving_at_every_step(sheets: Sheets, earlier: [Holding]) {
+  for passing in 0..=100 {
+    for mishap in [Mishap.failed_call(passing), :power_cut(passing)] {
+      // The last mishap comes too late, so every step has had one.
+      expect check_saving(sheets, earlier, mishap) or passing < 100
     }
-
-    io.sync_tree("out")
-    match mishap {
-      :no_room => Fs.free_bytes = 0
-      :failed_call(passing) => Fs.failing_calls = [passing]
-      :power_cut(passing) => Disk.power_loss_after = passing
-    }
-
-    var is_saved = true
-    save_trial(folder, first_plan, prepared, () => [prepared.puzzle]) catch _ { is_saved = false }
-
-    if mishap is :power_cut(passing) { Disk.restart(passing) }
-
-    left = sheets.map(((path, svg)) => {
-      contents = Fs.files.get(path) else return Holding.nothing
-      if contents == svg.bytes { Holding.own } else { Holding.other }
-    })
-
-    for at in 0..sheets.size {
-      if is_saved or earlier[at] is :own { expect left[at] is :own }
-    }
-
-    // A wrong pair remains only if it was there already, and the run stopped before it could be
-    // parted.
-    if left.has(:own) and left.has(:other) {
-      for at, holding in left { expect holding is :nothing or holding == earlier[at] }
-      expect mishap is not :no_room
-    }
-
-    is_saved
   }
 }
 
 test "wherever a save fails, the trial's own sheets survive, and aren't paired with others" {
   set_time_limit(120s)
-  prepared = first_sheets()
-  earlier = [each(Holding.all), each(Holding.all)]
+  sheets = first_sheets()
+  earlier = [each(holdings), each(holdings)]
 
   // Removing a wrong puzzle from beside the right answer makes just enough room for the right one.
-  expect check_saving(prepared, earlier, :no_room) == (earlier == [:other, :own])
-  for passing in 0..=100 {
-    for mishap in [Mishap.failed_call(passing), :power_cut(passing)] {
-      // The last mishap comes too late, so every step has had one.
-      expect check_saving(prepared, earlier, mishap) or passing < 100
-    }
-  }
+  expect check_saving(sheets, earlier, :no_room) == (earlier == [:other, :own])
+  check_saving_at_every_step(sheets, earlier)
 }
 
 test "two runs of one command take turns, even if one of them fails" with scenarios {
@@ -266,29 +227,17 @@ test "two runs of one command take turns, even if one of them fails" with scenar
 
 test "wherever a save fails, right hint pages survive, and wrong ones aren't newly paired" {
   set_time_limit(120s)
-  prepared = Sheets {
-    puzzle: "a puzzle, --seed 7",
-    answer: "its answer, --seed 7",
-    hint_pages: ["its first hints, --seed 7", "its last hints, --seed 7"],
-  }
-
-  earlier = List.filled_by(4, _ => each(Holding.all))
-  _ = check_saving(prepared, earlier, :no_room)
-  for passing in 0..=100 {
-    for mishap in [Mishap.failed_call(passing), :power_cut(passing)] {
-      expect check_saving(prepared, earlier, mishap) or passing < 100
-    }
-  }
+  earlier = List.filled_by(4, _ => each(holdings))
+  _ = check_saving(short_sheets, earlier, :no_room)
+  check_saving_at_every_step(short_sheets, earlier)
 }
 
 test "--hints adds pages that say how to make them again, and changes neither sheet"
     with scenarios {
   set_time_limit(120s)
   with_tool(() => {
-    expect run_command("out --seed 7 --trials 2 --hints") == CommandResult {
-      stdout: "study-7-trial-001: routine, 5 socks, 3 hints on 1 page\n"
-        + "study-7-trial-002: routine, 5 socks, 8 hints on 1 page\n",
-    }
+    expect run_command("out --seed 7 --trials 2 --hints")
+      == CommandResult { stdout: first_hinted_line + second_hinted_line }
 
     expect saved_paths().size == 6
     expect Sheets { puzzle: saved(sheet_file), answer: saved(answer_file) } == first_sheets()
@@ -431,30 +380,8 @@ test "a run with no room to write leaves the puzzle, however that was stitched" 
 }
 
 test "wherever a save fails, another copy of the puzzle is left, unless the new one is" {
-  sheets = Sheets { puzzle: "stitched", answer: "its answer" }
-  passing = each(0..=100)
-  is_power_cut = each(false, true)
-  with Fs, Disk, FileInfo, FileControl = FakeDisk.new() {
-    folder = io.Folder.open_or_create("out")
-    Fs.write_file(sheet_file, "plain")
-    Fs.write_file(answer_file, sheets.answer)
-    io.sync_tree("out")
-    if is_power_cut { Disk.power_loss_after = passing } else { Fs.failing_calls = [passing] }
-
-    var is_saved = true
-    save_trial(folder, first_plan, sheets, () => ["plain", "stitched"]) catch _ { is_saved = false }
-
-    if is_power_cut { Disk.restart(passing) }
-
-    left = Fs.files.get(sheet_file)?.utf8()
-    expect left == "stitched" or (left == "plain" and not is_saved)
-    expect is_saved or passing < 100
-  }
+  check_saving_at_every_step(Sheets { ..short_sheets, hint_pages: [] }, [:other_copy, :own])
 }
-
-const first_line = "study-7-trial-001: routine, 5 socks\n"
-const first_hinted_line = "study-7-trial-001: routine, 5 socks, 3 hints on 1 page\n"
-const second_hinted_line = "study-7-trial-002: routine, 5 socks, 8 hints on 1 page\n"
 
 test "a folder whose path ends in /. is saved in, and made if it's missing" with scenarios {
   (spelling, folder) = each(("out/.", "out"), ("new/./.", "new"))
@@ -518,10 +445,6 @@ fn move_and_link(path: Str) {
 fn replace_with_link(path: Str, target: Str) {
   scenarios.remove_file(path)
   main_host().run_function(() => make_link(path, target))
-}
-
-fn make_link(path: Str, target: Str) {
-  file_details.make_symlink(system.any_path(target), system.any_path(path))
 }
 
 // What's in out/ with `part` in its name. An entry differs once it has been replaced or written to.
@@ -588,34 +511,20 @@ test "a link under a name that the run doesn't save to is left, and stops nothin
 
 test "whatever else a trial's names hold, and wherever the disk fails, a link leaves all as it was" {
   set_time_limit(120s)
-  sheets = Sheets { puzzle: "own", answer: "own", hint_pages: ["own", "own"] }
   paths: List<Text> = [sheet_file, answer_file, hints_file(1), hints_file(2)]
 
   // Each name has a holding of its own, or else is a link to one. At least one is a link.
-  earlier = paths.map(_ => each(Holding.all))
-  links = each(1..16)
-  is_link = List.filled_by(4, at => (links >> at) & 1 == 1)
+  earlier = paths.map(_ => each(holdings))
+  link_bits = each(1..16)
+  is_link = List.filled_by(4, at => (link_bits >> at) & 1 == 1)
   for passing in 0..=20 {
-    with Fs, Disk, FileInfo, FileControl = FakeDisk.new() {
-      folder = io.Folder.open_or_create("out")
-      for at, path in paths {
-        place = if is_link[at] { path.replace("out/", "keep/") } else { path }
-        if earlier[at] is not :nothing { Fs.write_file(place, earlier[at].name) }
-        if is_link[at] { make_link(path, "../{place}") }
-      }
+    attempt = attempt_save(short_sheets, earlier, :failed_call(passing), is_link)
+    expect attempt.failure is not none and attempt.is_unchanged
 
-      (listing, files) = (folder.list(), Fs.files)
-      Fs.failing_calls = [passing]
-      var failure = ""
-      save_trial(folder, first_plan, sheets, () => ["own"]) catch e { failure = "socks: {e}\n" }
-
-      Fs.failing_calls = []
-      expect failure != "" and folder.list() == listing and Fs.files == files
-
-      // The last fault comes too late, so every step has had one.
-      if passing == 20 {
-        expect failure == link_refusal(paths[is_link.find(true) else panic("none")])
-      }
+    // The last fault comes too late, so every step has had one.
+    if passing == 20 {
+      expect attempt.failure.map(message => "socks: {message}\n")
+        == link_refusal(paths[is_link.find(true) else panic("none")])
     }
   }
 }
