@@ -1,23 +1,17 @@
 // These tests run the real main on a simulated machine.
 import file_details
 import server/scenarios { CommandResult, main_host, read_file, run_command, write_file }
-import ./failing_disk { Holding, Mishap, attempt_save, holdings, make_link, short_sheets }
+import ./failing_disk { Holding, Mishap, attempt_save, holdings, short_sheets }
 import ./first_trial {
   answer_file, first_hinted_line, first_line, first_sheets, hints_file, second_hinted_line,
   sheet_file,
 }
+import ./machine { saved, saved_paths }
 import ./saving { Sheets }
 
-fn with_tool(scene: fn()) {
-  scenarios.run(main, autostart: false, files: [("taken", "a file")], scene)
-}
-
-fn saved(path: Str) -> Text { read_file(path) else panic("it wasn't saved") }
-
-fn saved_paths() -> List<Text> {
-  var paths = List<Text>()
-  main_host().edit_disk(disk => { paths = disk.files.keys() })
-  paths.filter(path => path.starts_with("out/")).sorted()
+// Runs the real main on a simulated machine. Other modules' tests use this too.
+pub fn with_tool(files: [(Str, [u8])] = [], scene: fn()) {
+  scenarios.run(main, autostart: false, files: files, scene)
 }
 
 test "a study is saved as numbered sheets, and each says how to make it again" with scenarios {
@@ -57,7 +51,7 @@ test "a bad command line exits with 2" with scenarios {
 }
 
 test "a folder that can't be made exits with 1" with scenarios {
-  with_tool(() => {
+  with_tool(files: [("taken", "a file")], () => {
     result = run_command("taken --seed 7")
     expect result.exit_code == 1 and result.stderr.starts_with("socks: \"taken\"")
   })
@@ -65,7 +59,7 @@ test "a folder that can't be made exits with 1" with scenarios {
 
 // Some other puzzle has been left under this trial's names.
 fn with_old_trial(scene: fn()) {
-  scenarios.run(main, autostart: false, files: [(sheet_file, "old"), (answer_file, "old")], scene)
+  with_tool(files: [(sheet_file, "old"), (answer_file, "old")], scene)
 }
 
 test "a puzzle isn't replaced if its answer can't be" with scenarios {
@@ -432,206 +426,5 @@ test "however a folder's path is spelled, the sheets go in that folder" with sce
         .filter(path => path.ends_with(".svg"))
         .sorted()
       == [answer_file, sheet_file].map(path => path.replace("out/", "{folder}/"))
-  })
-}
-
-// Moves a file from out/ to keep/, and leaves a link to it.
-fn move_and_link(path: Str) {
-  kept = path.replace("out/", "keep/")
-  write_file(kept, saved(path))
-  replace_with_link(path, "../{kept}")
-}
-
-fn replace_with_link(path: Str, target: Str) {
-  scenarios.remove_file(path)
-  main_host().run_function(() => make_link(path, target))
-}
-
-// What's in out/ with `part` in its name. An entry differs once it has been replaced or written to.
-fn entries(part: Str = "") -> List<io.Entry> {
-  main_host().run_function(() => io.list("out")).filter(entry => entry.name.contains(part))
-}
-
-fn link_refusal(path: Str) -> Text {
-  "socks: {path} is a symbolic link; remove it, or use another folder\n"
-}
-
-const two_hinted_trials = "out --seed 7 --trials 2 --hints"
-
-test "a rerun over linked sheets stops at the first trial, and leaves every link" with scenarios {
-  with_tool(() => {
-    expect run_command(two_hinted_trials).exit_code == 0
-    for path in saved_paths() { move_and_link(path) }
-    links = entries()
-    result = run_command(two_hinted_trials)
-    expect entries() == links and links.size == 6
-    expect result == CommandResult { exit_code: 1, stderr: link_refusal(sheet_file) }
-  })
-}
-
-test "a rerun with no room to write leaves a linked answer and hint page" with scenarios {
-  with_tool(() => {
-    expect run_command("out --seed 7 --trials 1 --hints").exit_code == 0
-    for path in [answer_file, hints_file(1)] { move_and_link(path) }
-    earlier = entries()
-    main_host().edit_disk(disk => { disk.free_bytes = 0 })
-    result = run_command("out --seed 7 --trials 1 --hints")
-    expect entries() == earlier
-    expect result == CommandResult { exit_code: 1, stderr: link_refusal(answer_file) }
-  })
-}
-
-test "a link to nothing stops its own trial, and the one before it is saved" with scenarios {
-  link = "out/study-7-trial-002-routine-5-answer.svg"
-  with_tool(() => {
-    expect run_command(two_hinted_trials).exit_code == 0
-    replace_with_link(link, "nothing")
-    second = entries("trial-002")
-    expect run_command(two_hinted_trials)
-      == CommandResult { exit_code: 1, stdout: first_hinted_line, stderr: link_refusal(link) }
-    expect entries("trial-002") == second and entries().size == 6
-  })
-}
-
-test "a link under a name that the run doesn't save to is left, and stops nothing" with scenarios {
-  (link, options) = each(
-    (hints_file(1), ""),
-    (hints_file(2), "--hints"),
-    ("out/study-7-trial-003-routine-5.svg", "--hints"),
-  )
-  with_tool(() => {
-    expect run_command(two_hinted_trials).exit_code == 0
-    replace_with_link(link, "nothing")
-    earlier = entries(link.trim_prefix("out/"))
-    result = run_command("out --seed 7 --trials 2 {options}")
-    expect result.exit_code == 0 and result.stderr == ""
-    expect entries(link.trim_prefix("out/")) == earlier and earlier.size == 1
-  })
-}
-
-test "whatever else a trial's names hold, and wherever the disk fails, a link leaves all as it was" {
-  set_time_limit(120s)
-  paths: List<Text> = [sheet_file, answer_file, hints_file(1), hints_file(2)]
-
-  // Each name has a holding of its own, or else is a link to one. At least one is a link.
-  earlier = paths.map(_ => each(holdings))
-  link_bits = each(1..16)
-  is_link = List.filled_by(4, at => (link_bits >> at) & 1 == 1)
-  for passing in 0..=20 {
-    attempt = attempt_save(short_sheets, earlier, :failed_call(passing), is_link)
-    expect attempt.failure is not none and attempt.is_unchanged
-
-    // The last fault comes too late, so every step has had one.
-    if passing == 20 {
-      expect attempt.failure.map(message => "socks: {message}\n")
-        == link_refusal(paths[is_link.find(true) else panic("none")])
-    }
-  }
-}
-
-fn twin_warning(file: Str) -> Text {
-  "socks: warning: out/{file} and the trial just saved may be nearly the same puzzle; "
-    + "another seed avoids this\n"
-}
-
-test "one trial at a second grade warns of the first" with scenarios {
-  set_time_limit(120s)
-  command = "out --seed 63 --first 2 --trials 1 --socks 5 --grade"
-  with_tool(() => {
-    expect run_command("{command} routine")
-      == CommandResult { stdout: "study-63-trial-002: routine, 5 socks\n" }
-    routine = entries()
-    expect run_command("{command} awkward") == CommandResult {
-      stdout: "study-63-trial-002: awkward, 5 socks\n",
-      stderr: twin_warning("study-63-trial-002-routine-5.svg"),
-    }
-
-    expect entries("routine") == routine and entries("awkward").size == 2
-  })
-}
-
-test "each other grade's puzzle gets its own warning, whatever it holds" with scenarios {
-  twins = ["study-7-trial-001-awkward-5.svg", "study-7-trial-001-grave-5.svg"]
-  with_tool(() => {
-    for file in twins { write_file("out/{file}", "x") }
-    expect run_command("out --seed 7 --trials 1")
-      == CommandResult { stdout: first_line, stderr: twins.map(twin_warning).join("") }
-  })
-}
-
-type EntryKind = file | folder | link
-
-test "among names that nearly match, just the puzzles at other grades are warned of"
-    with scenarios {
-  set_time_limit(120s)
-  grade = each(Grade.routine, :awkward)
-  kind = each(EntryKind.all)
-  twins = Grade.all
-    .filter(other => other != grade and each(false, true))
-    .map(other => "study-7-trial-001-{other.name}-5.svg")
-  var files = copy twins
-  for other in Grade.all {
-    for start in ["study-77-trial-001", "study-7-trial-002", "study-7-trial-1"] {
-      files.push("{start}-{other.name}-5.svg")
-    }
-
-    for ending in ["6.svg", "5-answer.svg", "5-hints-1.svg", "5.svg.bak"] {
-      if other != grade { files.push("study-7-trial-001-{other.name}-{ending}") }
-    }
-  }
-
-  with_tool(() => {
-    write_file("out/study-7-trial-001-mild-5.svg", "x")
-    for file in files {
-      match kind {
-        :file => write_file("out/{file}", "x")
-        :folder => write_file("out/{file}/keep", "x")
-        :link => replace_with_link("out/{file}", "nothing")
-      }
-    }
-
-    earlier = entries()
-    expect run_command("out --seed 7 --trials 1 --socks 5 --grade {grade.name}") == CommandResult {
-      stdout: "study-7-trial-001: {grade.name}, 5 socks\n",
-      stderr: twins.map(twin_warning).join(""),
-    }
-
-    later = entries()
-    expect earlier.all(entry => later.has(entry)) and later.size == earlier.size + 2
-  })
-}
-
-test "only a trial that has been saved is warned of" with scenarios {
-  link = "out/study-7-trial-002-routine-5.svg"
-  with_tool(() => {
-    for number in 1..=3 { write_file("out/study-7-trial-00{number}-grave-5.svg", "x") }
-    replace_with_link(link, "nothing")
-    expect run_command("out --seed 7 --trials 3") == CommandResult {
-      exit_code: 1,
-      stdout: first_line,
-      stderr: twin_warning("study-7-trial-001-grave-5.svg") + link_refusal(link),
-    }
-  })
-}
-
-test "a name that can't be looked up costs only its own warning" with scenarios {
-  (hidden, seen) = ("study-7-trial-001-awkward-5.svg", "study-7-trial-001-grave-5.svg")
-  with_tool(() => {
-    for file in [hidden, seen] { write_file("out/{file}", "x") }
-    main_host().edit_disk(disk => { disk.denied = ["out/{hidden}"] })
-    expect run_command("out --seed 7 --trials 1")
-      == CommandResult { stdout: first_line, stderr: twin_warning(seen) }
-  })
-}
-
-test "of two grades that are saved at once, at least one warns of the other" with scenarios {
-  set_time_limit(120s)
-  with_tool(() => {
-    runs = ["routine", "awkward"].map(
-      grade => scenarios.start_command("out --seed 7 --trials 1 --socks 5 --grade {grade}")
-    )
-    for run in runs { expect run.wait_for_exit(10m) == 0 }
-    expect runs[0].stderr() == twin_warning("study-7-trial-001-awkward-5.svg")
-      or runs[1].stderr() == twin_warning("study-7-trial-001-routine-5.svg")
   })
 }
