@@ -1,9 +1,10 @@
 import ./deduce
+import ./printed
 import ./trial { Plan }
 
 // Reads the USES column off the finished sheet, where it's two cells after each deduction's name.
 fn printed_uses(prepared: Trial) -> List<Int> {
-  cells = svg(prepared).split_text("</text>").map(part => "{part.cut_last('>').1 else ""}")
+  cells = printed.lines(svg(prepared))
   Technique.all.map(technique => {
     at = cells.find(technique.name.upper_ascii()) else panic("every deduction has a row")
     cells[at + 2].to_int() else panic("its uses are a number")

@@ -1,19 +1,12 @@
+import ./printed
 import ./trial { Plan }
-
-// The lines of type, in order, with a space after each.
-fn printed(svg: Str) -> Text {
-  svg.split_text("</text>")
-    .map(part => "{part.cut_last('>').1 else ""} ")
-    .join("")
-    .replace("&#39;", "'")
-}
 
 test "a page has twelve hints, and the last has the rest" {
   prepared = trial.prepare(Plan { seed: 1, number: 4, grade: :awkward, sock_count: 6 })
   all = hints.for_board(prepared.puzzle.board, :awkward)
   expect [1, 12, 13, 21].map(count => pages(prepared, all[..count]).size) == [1, 1, 2, 2]
 
-  texts = pages(prepared, all).map(svg => printed(svg))
+  texts = pages(prepared, all).map(svg => printed.words(svg))
   pile = prepared.puzzle.pile.bounds()
   for at, hint in all {
     entry =
@@ -29,7 +22,7 @@ test "a page has twelve hints, and the last has the rest" {
 }
 
 test "a page explains EXITS and the deductions that it names, and no others" {
-  text = printed(legend(false, [:tally, :loops, :tally]).html().xml())
+  text = printed.words(legend(false, [:tally, :loops, :tally]).html().xml())
   for technique in Technique.all {
     method = "{technique.name.upper_ascii()} {answer_sheet.explanation(technique)}"
     expect text.contains(method) == (technique is :exits | :loops | :tally)
@@ -55,5 +48,5 @@ test "twelve of the longest hint fit on a page, with all their words" {
   )
   entries = List.filled(12, Entry { label: "99. SUMS", square: "r10c10", words })
   expect rows_top + entries.sum(entry => row_height(entry, :small)) <= bottom
-  expect printed(rows(entries).xml()).count(words) == 12
+  expect printed.words(rows(entries).xml()).count(words) == 12
 }

@@ -1,8 +1,4 @@
-// The words that the markup shows, with one space wherever a line ends.
-fn printed(html: Html) -> Text {
-  shown = html.xml().split('<').map(part => "{part.cut('>').1 else ""}").join("")
-  shown.words().list().join(" ")
-}
+import ./printed
 
 test "a crowded margin leaves out histories, but keeps every demand and stays in its frame" {
   notes = List.filled_by(9, id => Note {
@@ -11,7 +7,7 @@ test "a crowded margin leaves out histories, but keeps every demand and stays in
     aside: "Worn with sandals. Does not recall it.",
   })
 
-  margin_words = printed(margin_notes(notes))
+  margin_words = printed.words(margin_notes(notes).xml())
   for note in notes { expect margin_words.contains(note.text) }
   expect 0 < margin_words.count("Worn with sandals.") < 9
   expect height_of(with_asides_that_fit(notes)) <= notes_frame.rows()
@@ -22,7 +18,8 @@ test "a margin with room prints every note whole, and in order" {
     Note { text: "Specimen A, argyle, waited up. Demands 7 on top.", aside: "Boiled in error." },
     Note { text: "Specimen B, wavy, has named the thread.", aside: "Formerly a puppet." },
   ]
-  expect printed(margin_notes(notes)) == notes.map(note => "{note.text} {note.aside}").join(" ")
+  expect printed.words(margin_notes(notes).xml())
+    == notes.map(note => "{note.text} {note.aside}").join(" ")
 }
 
 test "nine of the longest finding would fit the margin" {
