@@ -3,18 +3,15 @@
 
 Give it a folder to check the sheets that are already there.
 """
-import os
-import subprocess
 import sys
-import xml.etree.ElementTree as ElementTree
 from pathlib import Path
 
 import ink
-from sheets import SVG, numbers, of_class
+import program
+from reading import SVG, THREAD, numbers, of_class, read_page
 
 CLEAR_WHITE = 5  # That's half a millimeter, on a puzzle's smallest squares.
 UNLIKE = 0.3  # Shapes are alike if they never part by more than this much of their radius.
-THREAD = ("above", "beneath", "lead", "eyelet", "clearing")
 PLACES = ("heel", "sole of toe", "top of toe", "back of cuff", "front of cuff")
 
 
@@ -88,11 +85,11 @@ def main():
             "--seed 2 --trials 4 --grade routine --socks 9",
             "--seed 106 --trials 1 --grade awkward --socks 5 --stitched 5",  # It stops in a hole.
         ):
-            subprocess.run([os.environ["PROGRAM"], folder, *options.split()], check=True)
+            program.run(folder, options)
     places, patterns, symbols = set(), set(), {}
     for path in sorted(folder.glob("*.svg")):
         print("checking", path.name, flush=True)
-        page = ElementTree.parse(path).getroot()
+        page = read_page(path)
         for graph in of_class(page, "graph"):
             marks = list(ink.marks(graph, page.find(SVG + "style").text))
             check_holes(marks)

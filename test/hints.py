@@ -4,17 +4,16 @@
 Each hint has to follow by the method that it names, for the reason that it gives, and each page's
 picture has to show just what's known by then. Give it a folder to check the pages that are there.
 """
-import os
 import re
-import subprocess
 import sys
-import xml.etree.ElementTree as ElementTree
 from collections import Counter
 from pathlib import Path
 
 import methods
+import program
 import reasons
-from sheets import SVG, check_printing, numbers, of_class, read_puzzle, read_thread, square_at
+from printing import check_printing
+from reading import SVG, numbers, of_class, read_page, read_puzzle, read_thread, square_at
 
 METHODS = {method.name: method for method in methods.METHODS}
 
@@ -144,7 +143,7 @@ def follow(paper, name, words):
 
 def check_trial(answer_path):
     """Returns how often the hints name each deduction."""
-    answer = ElementTree.parse(answer_path).getroot()
+    answer = read_page(answer_path)
     [solved] = of_class(answer, "graph")
     puzzle = read_puzzle(solved)
     stem = answer_path.name.removesuffix("-answer.svg")
@@ -153,7 +152,7 @@ def check_trial(answer_path):
     use_exits(paper)
     for number in range(1, count + 1):
         path = answer_path.with_name(f"{stem}-hints-{number}.svg")
-        page = ElementTree.parse(path).getroot()
+        page = read_page(path)
         check_printing(path, page)
         [_, trial, _, grade, *_, footer] = (line for _, _, line in lines_of(answer))
         [_, *heading, _] = (line for _, _, line in lines_of(page)[:5])
@@ -192,11 +191,9 @@ def main():
     folder = Path(sys.argv[1] if len(sys.argv) > 1 else "study")
     if len(sys.argv) == 1:
         for options, line in RUNS.items():
-            command = [os.environ["PROGRAM"], folder, "--hints", "--trials", "1", *options.split()]
-            assert subprocess.check_output(command, text=True) == line + "\n"
+            assert program.run(folder, f"--hints --trials 1 {options}") == line + "\n"
         for number, sign in RARE.items():
-            options = f"--hints --seed 201 --first {number} --trials 1 --socks 5"
-            subprocess.run([os.environ["PROGRAM"], folder, *options.split()], check=True)
+            program.run(folder, f"--hints --seed 201 --first {number} --trials 1 --socks 5")
             pages = folder.glob(f"study-201-trial-{number:03}-*-hints-*.svg")
             unwrapped = (re.sub(r"</text>\s*<text[^>]*>", " ", page.read_text()) for page in pages)
             assert any(sign in svg for svg in unwrapped), f"no page has {sign}"

@@ -4,9 +4,9 @@
 A footer that's already printed has to make its sheet again, so don't update a digest to pass.
 """
 import hashlib
-import os
-import subprocess
 from pathlib import Path
+
+import program
 
 # Each run's options, and the start of the SHA-256 of its files' names and contents.
 RUNS = [
@@ -29,9 +29,8 @@ def digest_of(folder):
 def main():
     for at, (options, expected) in enumerate(RUNS):
         folder = Path(f"run-{at}")
-        subprocess.run([os.environ["PROGRAM"], folder, *options.split()], check=True)
+        program.run(folder, options)
         assert digest_of(folder) == expected, f"the sheets of {options} have changed"
 
 
-if __name__ == "__main__":
-    main()
+main()

@@ -6,87 +6,19 @@ program's, and compares that with the thread on the answer sheet. It solves it a
 methods, to check the grade, and compares the margins with the drawings. Give it a folder to check
 the sheets that are already there.
 """
-import os
 import re
-import subprocess
 import sys
-import xml.etree.ElementTree as ElementTree
-from collections import namedtuple
 from pathlib import Path
 
 import margins
 import methods
+import program
+from printing import check_printing
+from reading import (SVG, THREAD, margin_of, numbers, of_class, read_page, read_puzzle, read_thread,
+                     square_at, words_of)
 
-SVG = "{http://www.w3.org/2000/svg}"
 STEPS = [(0, -1), (1, 0), (0, 1), (-1, 0)]
 GRADE_TITLES = {1: "ROUTINE", 2: "AWKWARD", 3: "TROUBLING", 4: "GRAVE"}
-
-# `socks` maps each square to its sock's letter, and the needle's square to None.
-Puzzle = namedtuple("Puzzle", "socks holes needle knot demands")
-
-
-def numbers(text):
-    return [float(n) if "." in n else int(n) for n in re.findall(r"-?\d+(?:\.\d+)?", text)]
-
-
-def of_class(parent, name):
-    return [element for element in parent.iter() if element.get("class") == name]
-
-
-def words_of(page):
-    return " ".join("".join(text.itertext()) for text in page.findall(SVG + "text"))
-
-
-def margin_of(page):
-    lines = [text for text in page.findall(SVG + "text") if text.find(SVG + "tspan") is not None]
-    return " ".join("".join(line.itertext()) for line in lines)
-
-
-def square_at(x, y):
-    return (x // 100, y // 100)
-
-
-def read_puzzle(graph):
-    def squares_of(name):
-        return [square_at(*numbers(mark.get("transform"))) for mark in of_class(graph, name)]
-
-    [needle], [knot] = squares_of("needle"), squares_of("knot")
-    socks, demands = {needle: None}, {}
-    for specimen in of_class(graph, "specimen"):
-        [outline], [letter] = of_class(specimen, "sock"), of_class(specimen, "letter")
-        a, b, c, d, e, f = numbers(specimen[0].get("transform"))
-        cuff = numbers(outline.get("d"))[1]
-        toe = numbers(outline.get("d").split("C")[1])[4]
-        for v in range(50, cuff, 100):
-            for u in range(50, toe if v < 200 else 200, 100):
-                square = square_at(a * u + c * v + e, b * u + d * v + f)
-                assert square not in socks, "two things overlap"
-                socks[square] = letter.text
-        for label in [letter] + of_class(specimen, "demand"):
-            x, y = int(label.get("x")), int(label.get("y"))
-            around = {socks.get(square_at(x + dx, y + dy)) for dx in (-40, 40) for dy in (-40, 40)}
-            assert around == {letter.text}, "a label is off its sock"
-        for demand in of_class(specimen, "demand"):
-            demands[letter.text] = int(demand.text)
-    return Puzzle(socks, set(squares_of("hole")), needle, knot, demands)
-
-
-def read_thread(graph):
-    """Returns (square, is_above) for each pass after the needle's, in the order they join up."""
-    stretches = {}
-    for name in ("above", "beneath"):
-        for path in of_class(graph, name):
-            values = numbers(path.get("d"))
-            points = list(zip(values[::2], values[1::2]))
-            centers = [square_at(x, y) for x, y in points if x % 100 == 50 == y % 100]
-            stretches[points[0]] = ([(square, name == "above") for square in centers], points[-1])
-    [lead] = of_class(graph, "lead")
-    thread, point = [], tuple(numbers(lead.get("d"))[-2:])
-    while stretches:
-        passes, point = stretches.pop(point)
-        thread += passes
-    return thread
-
 
 # The rules that `solve` follows. If the sheet's wording changes, see whether it still does.
 PROCEDURE = (
@@ -162,29 +94,6 @@ def solve(puzzle):
     return search({}, list(puzzle.socks))
 
 
-def check_printing(path, page):
-    colors = set(re.findall(r"(?<!&)#\w+", path.read_text()))  # &#39; is an apostrophe.
-    assert colors == {"#000", "#fff"}, "it isn't black on white"
-    frames = [[int(rect.get(key)) for key in ("x", "y", "width", "height")]
-              for rect in page.findall(SVG + "rect") if rect.get("class") == "rule"]
-    boxes = [(x, y, x + width, y + height, "a figure") for x, y, width, height in frames]
-    for rule in page.findall(SVG + "path"):
-        if found := re.fullmatch(r"M(\d+) (\d+)H(\d+)", rule.get("d")):
-            left, y, right = map(int, found.groups())
-            boxes.append((left, y - 2, right, y + 2, "a rule"))
-    for text in page.findall(SVG + "text"):
-        words, size = "".join(text.itertext()), int(text.get("font-size"))
-        width = 0.61 * size * len(words)
-        left = int(text.get("x")) - (width if text.get("text-anchor") == "end" else 0)
-        y = int(text.get("y"))
-        boxes.append((left, y - 0.8 * size, left + width, y + 0.2 * size, words))
-    for at, (left, top, right, bottom, name) in enumerate(boxes):
-        assert 100 <= left and right <= 2000 and 100 <= top and bottom <= 2690, f"{name} is cut off"
-        for other in boxes[:at]:
-            is_apart = right <= other[0] or other[2] <= left or bottom <= other[1] or other[3] <= top
-            assert is_apart, f"{name} overlaps {other[4]}"
-
-
 def check_patterns(graph, puzzle):
     worn = {(puzzle.socks[square_at(*numbers(mark.get("transform")))], motif.get("d"))
             for mark in graph.findall(SVG + "g") for motif in of_class(mark, "motif")}
@@ -213,8 +122,8 @@ def check_methods(puzzle, thread, sheet, answer):
 
 
 def check_trial(answer_path):
-    sheet_path = answer_path.with_name(answer_path.name.replace("-answer", ""))
-    sheet, answer = (ElementTree.parse(path).getroot() for path in (sheet_path, answer_path))
+    sheet_path = program.puzzle_path(answer_path)
+    sheet, answer = read_page(sheet_path), read_page(answer_path)
     for path, page in ((sheet_path, sheet), (answer_path, answer)):
         check_printing(path, page)
         scale = numbers(of_class(page, "graph")[0].get("transform"))[2]
@@ -226,7 +135,7 @@ def check_trial(answer_path):
         puzzle = read_puzzle(blank)
         assert read_puzzle(filled) == puzzle, "the answer is to another puzzle"
         assert solve(puzzle) == [read_thread(filled)], "the answer isn't the only solution"
-        for name in ("above", "beneath", "lead", "eyelet", "clearing"):
+        for name in THREAD:
             assert not of_class(blank, name), "the puzzle shows some thread"
 
     puzzle = read_puzzle(graph)
@@ -252,12 +161,11 @@ def main():
             "--seed 16 --first 12 --trials 1 --socks 6",  # This is grave by SUMS alone.
             f"--seed {2**64 - 1} --first 999 --trials 1 --socks 8",
         ):
-            subprocess.run([os.environ["PROGRAM"], folder, *options.split()], check=True)
+            program.run(folder, options)
         assert len(list(folder.iterdir())) == 2 * 16
     for answer_path in sorted(folder.glob("*-answer.svg")):
         print("checking", answer_path.name, flush=True)
         check_trial(answer_path)
 
 
-if __name__ == "__main__":
-    main()
+main()

@@ -5,14 +5,12 @@ It solves each puzzle from the drawn steps by the printed methods, to check that
 """
 import os
 import re
-import subprocess
-import xml.etree.ElementTree as ElementTree
 from pathlib import Path
 
 import methods
-from sheets import check_printing, numbers, of_class, read_puzzle, read_thread, words_of
-
-THREAD = ("above", "beneath", "lead", "eyelet", "clearing")
+import program
+from printing import check_printing
+from reading import THREAD, numbers, of_class, read_page, read_puzzle, read_thread, words_of
 
 # Each run's options, the values of N to try, and the most steps that keep each trial's grade.
 RUNS = [
@@ -27,17 +25,12 @@ RUNS = [
     (f"--seed {2**64 - 1} --first 999 --trials 1 --grade routine --socks 9", [8], [8]),
 ]
 
-# The ticket's two examples, by the puzzle's name and N.
+# The exact thread on two sheets, by the puzzle's name and N. The second crosses itself at r5c3.
 ROUTES = {
     ("study-1-trial-002", 1): "r7c4, r6c4 above",
     ("study-106-trial-001", 8): "r6c3, r5c3 above, r4c3 above, r4c4 beneath, r5c4 above, "
                                 "r5c3 beneath, r5c2 beneath, r6c2 beneath, r7c2 beneath",
 }
-
-
-def run(folder, options):
-    command = [os.environ["PROGRAM"], folder, *options.split()]
-    return subprocess.check_output(command, text=True).splitlines()
 
 
 def route_of(puzzle, thread):
@@ -80,7 +73,7 @@ def check_words(path, sheet, plain_path, steps, wanted):
         0: "No steps are stitched, as even one would lower the grade.",
         1: "The first step is stitched for you.",
     }.get(steps, f"The first {steps} steps are stitched for you.")
-    words, plain = words_of(sheet), words_of(ElementTree.parse(plain_path).getroot())
+    words, plain = words_of(sheet), words_of(read_page(plain_path))
     assert caption in words, "the sheet doesn't say how many steps are drawn"
     assert words.replace(f"{caption} ", "") == f"{plain} --stitched {wanted}"
     check_printing(path, sheet)
@@ -88,13 +81,13 @@ def check_words(path, sheet, plain_path, steps, wanted):
 
 def check_trial(name, folder, plain_folder, steps, wanted):
     [answer_path] = folder.glob(f"{name}-*-answer.svg")
-    path = answer_path.with_name(answer_path.name.replace("-answer", ""))
+    path = program.puzzle_path(answer_path)
     for other in set(folder.glob(f"{name}-*")) - {path}:
         assert other.read_bytes() == (plain_folder / other.name).read_bytes(), f"{other} changed"
 
-    sheet = ElementTree.parse(path).getroot()
+    sheet = read_page(path)
     graph = of_class(sheet, "graph")[0]
-    [solved] = of_class(ElementTree.parse(answer_path).getroot(), "graph")
+    [solved] = of_class(read_page(answer_path), "graph")
     puzzle, thread = read_puzzle(graph), read_thread(solved)
     assert puzzle == read_puzzle(solved), "the answer is to another puzzle"
     assert steps < len(thread), "the whole answer is drawn"
@@ -109,17 +102,17 @@ def check_trial(name, folder, plain_folder, steps, wanted):
 def main():
     for number, (options, counts, limits) in enumerate(RUNS):
         plain_folder, folder = Path(f"plain-{number}"), Path(f"stitched-{number}")
-        plain_lines = run(plain_folder, options)
+        plain_lines = program.run(plain_folder, options).splitlines()
         for wanted in counts:
             print("checking", options, "--stitched", wanted, flush=True)
-            lines = run(folder, f"{options} --stitched {wanted}")
+            lines = program.run(folder, f"{options} --stitched {wanted}").splitlines()
             assert sorted(os.listdir(folder)) == sorted(os.listdir(plain_folder))
             for line, plain_line, limit in zip(lines, plain_lines, limits, strict=True):
                 steps = min(wanted, limit)
                 noun = "step" if steps == 1 else "steps"
                 assert line == plain_line.replace(" socks", f" socks, {steps} {noun} stitched")
                 check_trial(line.split(":")[0], folder, plain_folder, steps, wanted)
-    assert not ROUTES, "an example was never checked"
+    assert not ROUTES, "a route was never checked"
 
 
 main()
