@@ -19,14 +19,7 @@ pub data Step { technique: Technique, subject: Subject, spot: Spot, open_links: 
 
 pub data Working { pencil: Pencil, steps: List<Step> }
 
-// The grade of the hardest step that was taken.
-pub fn Working.grade(self) -> Grade {
-  hardest = @steps.max_by(step => Int(step.technique)) else return :routine
-  hardest.technique.grade
-}
-
-// Takes the easiest step that there is, until the board is solved or the grade allows no more. So
-// a harder technique is used only where all the easier ones are stuck.
+// Solves the board as far as the grade allows, and keeps the steps.
 pub fn solve(board: Board, grade: Grade) -> Working {
   // It never guesses: however many solutions a board has, each mark is true of them all.
   claim every thread: List<Spot> {
@@ -39,15 +32,7 @@ pub fn solve(board: Board, grade: Grade) -> Working {
 
   var pencil = Pencil(board), steps = List<Step>()
   spec blank = pencil
-  while not pencil.is_finished() {
-    // No step loses a solution.
-    invariant every course: Course {
-      if blank.fits(course) and course.meets(board.demands) { pencil.fits(course) }
-    }
-
-    steps.push(easiest_step(edit pencil, board, grade) else break)
-  }
-
+  take_steps(edit pencil, board, grade, (step, _) => steps.push(step))
   proof is_true_of_solutions(board, blank, pencil)
   Working { pencil, steps }
 }
@@ -56,14 +41,26 @@ pub fn solve(board: Board, grade: Grade) -> Working {
 pub fn finishes_from(board: Board, start: [Spot], grade: Grade) -> Bool {
   var pencil = Pencil(board)
   for at in 1..start.size { pencil.draw(pencil.link_between(start[at - 1], start[at])) }
-  while not pencil.is_finished() {
-    if easiest_step(edit pencil, board, grade) is none { return false }
-  }
-
-  true
+  take_steps(edit pencil, board, grade, (_, _) => {})
+  pencil.is_finished()
 }
 
-pub fn easiest_step(edit pencil: Pencil, board: Board, grade: Grade) -> Step? {
+// Takes the easiest step that there is, until the board is solved or the grade allows no more. So
+// a harder technique is used only where all the easier ones are stuck. `note` is given each step,
+// and the pencil just after it. Grades, head starts and hints all come from this one loop.
+pub fn take_steps(edit pencil: Pencil, board: Board, grade: Grade, note: fn(Step, Pencil)) {
+  while not pencil.is_finished() {
+    // No step loses a solution.
+    invariant every course: Course {
+      if (old pencil).fits(course) and course.meets(board.demands) { pencil.fits(course) }
+    }
+
+    step = easiest_step(edit pencil, board, grade) else break
+    note(step, pencil)
+  }
+}
+
+fn easiest_step(edit pencil: Pencil, board: Board, grade: Grade) -> Step? {
   claim if result is some(step) { grade.allows(step.technique) }
   claim if result is some(step) and step.subject is :link(id) { pencil.has_ruled_out(id) }
   claim every course: Course {

@@ -55,6 +55,11 @@ test "whatever is deduced holds in every solution" (seed: Int) {
   if pencil.is_finished() { expect threads == [pencil.thread()] }
 }
 
+fn hardest_grade(working: Working) -> Grade {
+  hardest = working.steps.max_by(step => Int(step.technique)) else return :routine
+  hardest.technique.grade
+}
+
 // Most small boards need nothing hard, so this goes through enough of them to meet each technique.
 test "every technique is sound, and a board's grade is the lowest that solves it" {
   set_time_limit(120s)
@@ -63,12 +68,12 @@ test "every technique is sound, and a board's grade is the lowest that solves it
     puzzle = solvable_board(seed, 6)
     working = solve(puzzle, :grave)
     for step in working.steps { uses[Int(step.technique)] += 1 }
-    if working.grade() is :routine { continue }
+    if hardest_grade(working) is :routine { continue }
 
     threads = search.solutions(puzzle, Int.max_value())
     expect threads.all(thread => agrees(working.pencil, puzzle, thread))
     for grade in Grade.all {
-      is_enough = working.pencil.is_finished() and Int(grade) >= Int(working.grade())
+      is_enough = working.pencil.is_finished() and Int(grade) >= Int(hardest_grade(working))
       expect solve(puzzle, grade).pencil.is_finished() == is_enough
     }
   }

@@ -41,17 +41,17 @@ pub fn for_board(board: Board, grade: Grade) -> List<Hint> {
 
   var pencil = Pencil(board), found = List<Hint>()
   spec blank = pencil
-  while not pencil.is_finished() {
+  var before = copy pencil
+  deduce.take_steps(edit pencil, board, grade, (step, after) => {
     invariant every course: Course {
       if blank.fits(course) and course.meets(board.demands) {
-        pencil.fits(course) and every hint in found { hint.fits(course) }
+        before.fits(course) and every hint in found { hint.fits(course) }
       }
     }
 
-    before = copy pencil
-    step = deduce.easiest_step(edit pencil, board, grade) else break
-    if step.technique is not :exits { found.push(hint_for(step, before, pencil)) }
-  }
+    if step.technique is not :exits { found.push(hint_for(step, before, after)) }
+    before = after
+  })
 
   proof are_true_of_solutions(board, blank, found)
   found
