@@ -9,10 +9,13 @@ import ./sock { Sock }
 
 pub const square = 100
 
+// How far across and down.
+pub type Point = (Int, Int)
+
 // Outlines are drawn this far inside a sock's squares, so that each sock has a line of its own.
 const inset = 5
 
-pub fn center(spot: Spot) -> (Int, Int) {
+pub fn center(spot: Spot) -> Point {
   (grid.column(spot) * square + square / 2, grid.row(spot) * square + square / 2)
 }
 
@@ -38,6 +41,8 @@ pub fn puzzle(pile: Pile, board: Board, knits: [Knit]) -> Html {
   "{puzzle_without_knot(pile, board, knits)}{knot(center(board.knot))}"
 }
 
+// A hint page draws the knot itself, over its thread, and smaller if a side's mark shares the
+// square.
 pub fn puzzle_without_knot(pile: Pile, board: Board, knits: [Knit]) -> Html {
   var parts = List<Html>()
   for sock in pile.socks { parts.push(blank_sock(sock)) }
@@ -79,7 +84,7 @@ fn sock_transform(sock: Sock) -> Text {
 }
 
 // Returns where on the paper a sock has the corner that's so many squares along and up.
-fn corner(sock: Sock, along_foot: Int, up_leg: Int) -> (Int, Int) {
+fn corner(sock: Sock, along_foot: Int, up_leg: Int) -> Point {
   (x, y) = sock.position(along_foot, up_leg)
   (
     x * square + (1 - sock.to_toe.dx - sock.to_cuff.dx) * square / 2,
@@ -130,20 +135,20 @@ fn labeled_outline(sock: Sock, id: SockId, demand: Int?) -> Html {
     """
 }
 
-pub fn demand_badge(at: (Int, Int), on_top: Int) -> Html {
+pub fn demand_badge(at: Point, on_top: Int) -> Html {
   (x, y) = at
   "<circle class='badge' cx='{x}' cy='{y}' r='27'/><text class='demand' x='{x}' y='{y + 12}'>{on_top}</text>"
 }
 
 // Puts a motif at each corner down the middle of the sock. The letter has the one nearest the cuff.
 fn pattern(sock: Sock, knit: Knit) -> Html {
-  var corners = List<(Int, Int)>()
+  var corners = List<Point>()
   for up_leg in 1..sock.cut.leg - 1 { corners.push(corner(sock, 1, up_leg)) }
   for along_foot in 2..sock.cut.foot { corners.push(corner(sock, along_foot, 1)) }
   Html.join(corners.map(at => motif(at, knit)))
 }
 
-pub fn motif(at: (Int, Int), knit: Knit) -> Html {
+pub fn motif(at: Point, knit: Knit) -> Html {
   "<g transform='translate({at.0} {at.1})'><circle class='blank' r='22'/><path class='motif' stroke-width='{knit.pen}' d='{knit.outline}'/></g>"
 }
 
@@ -154,7 +159,7 @@ const loose_ends = "M24 0L29 2M19 11L26 14M12 21L15 26M0 23L-2 28M-11 18L-16 24M
   + "M-24 0L-30 0M-19-11L-24-17M-12-20L-13-27M0-22L-1-27M12-20L15-26M20-11L26-13"
 
 // A frayed ring, left empty inside for the pencil. A white disk clears any hatching from around it.
-pub fn hole(at: (Int, Int)) -> Html {
+pub fn hole(at: Point) -> Html {
   """
     <circle class='blank' cx='{at.0}' cy='{at.1}' r='38'/>
     <path class='hole' transform='translate({at.0} {at.1})' d='{hole_rim}{loose_ends}'/>
@@ -163,14 +168,14 @@ pub fn hole(at: (Int, Int)) -> Html {
 }
 
 // It lies corner to corner, which leaves all four exits of its square clear.
-pub fn needle(at: (Int, Int)) -> Html {
+pub fn needle(at: Point) -> Html {
   """
     <g class='needle' transform='translate({at.0} {at.1})'><g transform='rotate(45)'><path class='ink' d='M0 68Q-7 20-6-20Q-11-42-9-54A9 9 0 0 1 9-54Q11-42 6-20Q7 20 0 68Z'/><ellipse class='blank' cy='-43' rx='4' ry='14'/></g></g>
 
     """
 }
 
-pub fn knot(at: (Int, Int)) -> Html {
+pub fn knot(at: Point) -> Html {
   """
     <g class='knot' transform='translate({at.0} {at.1})'><path class='bow' d='M0 0C-42-6-22-42 0 0C22-42 42-6 0 0Q-10 18-24 24M0 0Q10 18 24 24'/><circle class='ink' r='11'/></g>
 

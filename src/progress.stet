@@ -1,12 +1,12 @@
 // Draws the work so far over a figure, for a hint page. Lengths are in hundredths of a square.
 import markup
 import ./board { Board }
-import ./figure
+import ./figure { Point }
 import ./hints { Hint }
 import ./pencil { LinkId, PassId, Pencil }
 import ./pile { Pile }
 import ./rules { Side }
-import ./stitches { Point, toward, written }
+import ./stitches { toward, written }
 
 // A hint page adds these to page.stet's. Thread is drawn a square at a time, so its dashes repeat
 // four times in a square.

@@ -1,11 +1,9 @@
 // Draws a thread over a figure: solid above the wool and dashed beneath it.
 import markup
 import ./board { Board }
-import ./figure { center }
+import ./figure { Point, center }
 import ./grid { Spot }
 import ./rules { Side }
-
-pub type Point = (Int, Int)
 
 // A run of thread on one side of one sock, as SVG path data. It begins on the sock's edge.
 data Stretch { side: Side, start: Point, path: Text }
@@ -41,7 +39,7 @@ pub fn sample() -> Html {
 }
 
 // Marks where the thread goes through the wool to the other side.
-pub fn eyelet(at: (Int, Int)) -> Html { "<circle class='eyelet' cx='{at.0}' cy='{at.1}' r='8'/>" }
+pub fn eyelet(at: Point) -> Html { "<circle class='eyelet' cx='{at.0}' cy='{at.1}' r='8'/>" }
 
 fn stretches(board: Board, thread: [Spot]) -> List<Stretch> {
   sides = rules.sides(board, thread)
