@@ -21,8 +21,21 @@ pub fn center(spot: Spot) -> Point {
 
 pub fn letter(sock: SockId) -> Text { "{Char('A' + sock)}" }
 
-// Rules lines `step` apart across a window, which is in hundredths of a square too.
-pub fn ruling(window: Bounds, step: Int) -> Text {
+// The part of the graph paper that's shown.
+pub data Window { left: Int, top: Int, right: Int, bottom: Int }
+
+// The window that shows just these columns and rows.
+pub fn window_on(bounds: Bounds) -> Window {
+  Window {
+    left: bounds.left * square,
+    top: bounds.top * square,
+    right: bounds.right * square,
+    bottom: bounds.bottom * square,
+  }
+}
+
+// Rules lines `step` apart across a window.
+pub fn ruling(window: Window, step: Int) -> Text {
   var path = ""
   for x in window.left.ceil_div(step)..=window.right.floor_div(step) {
     path.add("M{x * step} {window.top}V{window.bottom}")

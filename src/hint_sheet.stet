@@ -6,7 +6,7 @@ import ./grades { Technique }
 import ./hint_words
 import ./hints { Hint }
 import ./lettering { Column, Face }
-import ./page { margin }
+import ./page { Frame, margin }
 import ./pile { Bounds }
 import ./progress
 import ./stationery { right }
@@ -17,7 +17,7 @@ const hints_per_page = 12
 
 const top = 320
 const bottom = 2625
-const picture_frame = Bounds { left: margin + 40, top: 405, right: 1050, bottom: 1375 }
+const picture_frame = Frame { left: margin + 40, top: 405, right: 1050, bottom: 1375 }
 const nudges_left = 1085
 const fold = 1245
 const reasons_left = 1265
@@ -75,13 +75,7 @@ fn picture(pile: Bounds, drawing: Html) -> Html {
     labels.push(Face.small.line_ending_at(left - 10, upper + row * size - size / 2 + 7, "r{row}"))
   }
 
-  window = Bounds {
-    left: pile.left * figure.square,
-    top: pile.top * figure.square,
-    right: pile.right * figure.square,
-    bottom: pile.bottom * figure.square,
-  }
-
+  window = figure.window_on(pile)
   """
     <g class='graph' transform='{page.placed(left - pile.left * size, upper - pile.top * size, size)}'>
     <path class='coarse' d='{figure.ruling(window, figure.square)}'/>
@@ -98,8 +92,8 @@ pub proof fn picture_is_legible(pile: Bounds) {
 
   spec size = page.square_size(pile, picture_frame)
   claim 36 * size >= Face.small.size * figure.square
-  claim size * pile.columns() < picture_frame.columns()
-    and size * pile.rows() < picture_frame.rows()
+  claim size * pile.columns() < picture_frame.width()
+    and size * pile.rows() < picture_frame.height()
 }
 
 type Symbol = above | beneath | unknown | ring | cross | known_above | known_beneath | tie

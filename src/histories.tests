@@ -39,5 +39,5 @@ expect Set.of(Knit.all.map(knit => "{knit.outline}")).size == Knit.all.size
 
 test "nine of the longest note would still fit the margin" {
   note = conduct(2, each(Knit.all), conducts[each(0..conducts.size)], 0) + " Demands 14 on top."
-  expect stationery.height_of(List.filled(9, note)) <= stationery.notes_frame.rows()
+  expect stationery.height_of(List.filled(9, note)) <= stationery.notes_frame.height()
 }

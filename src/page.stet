@@ -1,12 +1,18 @@
 // A printed page. Lengths here are in tenths of a millimeter.
 import markup
-import ./figure
+import ./figure { Window }
 import ./pile { Bounds }
 
 // As wide as A4 and as tall as US Letter, so that it prints at full size on either.
 pub const width = 2100
 pub const height = 2790
 pub const margin = 120
+
+// A rectangle on the page.
+pub data Frame { left: Int, top: Int, right: Int, bottom: Int }
+
+pub fn Frame.width(self) -> Int { @right - @left }
+pub fn Frame.height(self) -> Int { @bottom - @top }
 
 // There are no grays: anything faint is a thin black line. The sheet has its own margins, and a
 // browser's would push it onto a second page.
@@ -52,19 +58,19 @@ pub fn document(title: Str, body: Html) -> Text {
 }
 
 // The largest squares that fit a pile into a frame with a little paper to spare, up to 16 mm.
-pub fn square_size(pile: Bounds, frame: Bounds) -> Int {
+pub fn square_size(pile: Bounds, frame: Frame) -> Int {
   min(
     160,
-    min(frame.columns() * 4 / (pile.columns() * 4 + 1), frame.rows() * 4 / (pile.rows() * 4 + 1)),
+    min(frame.width() * 4 / (pile.columns() * 4 + 1), frame.height() * 4 / (pile.rows() * 4 + 1)),
   )
 }
 
 // Fills a frame with graph paper, and centers on it a drawing of a pile that has these bounds.
-pub fn graph(frame: Bounds, pile: Bounds, drawing: Html) -> Html {
+pub fn graph(frame: Frame, pile: Bounds, drawing: Html) -> Html {
   size = square_size(pile, frame)
   x = (frame.left + frame.right - (pile.left + pile.right) * size) / 2
   y = (frame.top + frame.bottom - (pile.top + pile.bottom) * size) / 2
-  window = Bounds {
+  window = Window {
     left: (frame.left - x) * figure.square / size,
     top: (frame.top - y) * figure.square / size,
     right: (frame.right - x) * figure.square / size,
@@ -76,7 +82,7 @@ pub fn graph(frame: Bounds, pile: Bounds, drawing: Html) -> Html {
     <path class='fine' d='{figure.ruling(window, figure.square / 4)}'/>
     <path class='coarse' d='{figure.ruling(window, figure.square)}'/>
     {drawing}</g>
-    <rect class='rule' x='{frame.left}' y='{frame.top}' width='{frame.columns()}' height='{frame.rows()}'/>
+    <rect class='rule' x='{frame.left}' y='{frame.top}' width='{frame.width()}' height='{frame.height()}'/>
 
     """
 }

@@ -10,7 +10,7 @@ test "a figure shows each sock, hole and demand, with the needle and the knot in
 }
 
 test "a pile is scaled to fit inside its frame" {
-  frame = Bounds { left: 0, top: 0, right: 1000, bottom: 800 }
+  frame = Frame { left: 0, top: 0, right: 1000, bottom: 800 }
   pile = Bounds { left: 2, top: 1, right: each(3..15), bottom: each(2..15) }
   size = square_size(pile, frame)
   expect size * pile.columns() < 1000 and size * pile.rows() < 800

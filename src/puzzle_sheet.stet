@@ -6,8 +6,7 @@ import ./grades { Grade }
 import ./head_start { HeadStart }
 import ./lettering { Column, Face }
 import ./morale
-import ./page { margin }
-import ./pile { Bounds }
+import ./page { Frame, margin }
 import ./stationery { Note, right }
 import ./stitches
 import ./trial { Trial }
@@ -70,7 +69,7 @@ table stitched_caption(steps: Int) -> Text {
 }
 
 fn log(entry: Str) -> Html {
-  var column = Column { x: margin, y: 1855, width: stationery.graph_frame.columns() }
+  var column = Column { x: margin, y: 1855, width: stationery.graph_frame.width() }
   column.add(:heading, "EXPERIMENTER'S LOG")
   column.add(:remark, entry)
   column.html()
@@ -145,12 +144,12 @@ fn worked_example() -> Html {
   Html.join([
     Face.heading.line(left, instructions_top + 50, "WORKED EXAMPLE"),
     page.graph(
-      Bounds { left, top, right: left + side, bottom: top + side },
+      Frame { left, top, right: left + side, bottom: top + side },
       socks.bounds(),
       unsolved,
     ),
     page.graph(
-      Bounds { left: right - side, top, right, bottom: top + side },
+      Frame { left: right - side, top, right, bottom: top + side },
       socks.bounds(),
       solved,
     ),

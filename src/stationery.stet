@@ -3,13 +3,13 @@ import markup
 import ./figure
 import ./grades { Grade }
 import ./lettering { Column, Face }
-import ./page { margin }
+import ./page { Frame, margin }
 import ./pile { Bounds }
 import ./trial { Plan, Trial }
 
 pub const right = page.width - margin
-pub const graph_frame = Bounds { left: margin, top: 320, right: 1500, bottom: 1800 }
-pub const notes_frame = Bounds { left: 1535, top: 320, right, bottom: 1800 }
+pub const graph_frame = Frame { left: margin, top: 320, right: 1500, bottom: 1800 }
+pub const notes_frame = Frame { left: 1535, top: 320, right, bottom: 1800 }
 pub const footer_top = 2640
 
 pub fn header(plan: Plan, subtitle: Str, remark: Str) -> Html {
@@ -44,8 +44,8 @@ pub proof fn has_room_for_a_pencil(bounds: Bounds) {
 
   spec size = page.square_size(bounds, graph_frame)
   claim size >= 100
-  claim size * bounds.columns() < graph_frame.columns()
-    and size * bounds.rows() < graph_frame.rows()
+  claim size * bounds.columns() < graph_frame.width()
+    and size * bounds.rows() < graph_frame.height()
 }
 
 // A note on one specimen. Its aside is left out if the margin is too full.
@@ -55,9 +55,9 @@ const note_gap = 14
 
 pub fn margin_notes(notes: [Note]) -> Html {
   face = Face.note
-  width = notes_frame.columns()
+  width = notes_frame.width()
   texts = with_asides_that_fit(notes)
-  spare = min((notes_frame.rows() - height_of(texts)) / notes.size, 2 * face.leading)
+  spare = min((notes_frame.height() - height_of(texts)) / notes.size, 2 * face.leading)
   var column = Column { x: notes_frame.left, y: notes_frame.top + face.size, width }
   for text in texts {
     column.add_entry(face, text)
@@ -75,7 +75,7 @@ fn with_asides_that_fit(notes: [Note]) -> List<Text> {
   var texts = notes.map(note => note.text)
   for at, note in notes {
     texts[at] = "{note.text} {note.aside}"
-    if height_of(texts) > notes_frame.rows() { texts[at] = note.text }
+    if height_of(texts) > notes_frame.height() { texts[at] = note.text }
   }
 
   texts
@@ -83,6 +83,6 @@ fn with_asides_that_fit(notes: [Note]) -> List<Text> {
 
 pub fn height_of(texts: [Text]) -> Int {
   texts.sum(
-    text => Face.note.wrapped(text, notes_frame.columns()).size * Face.note.leading + note_gap
+    text => Face.note.wrapped(text, notes_frame.width()).size * Face.note.leading + note_gap
   )
 }

@@ -10,7 +10,7 @@ test "a crowded margin leaves out histories, but keeps every demand and stays in
   margin_words = printed.words(margin_notes(notes).xml())
   for note in notes { expect margin_words.contains(note.text) }
   expect 0 < margin_words.count("Worn with sandals.") < 9
-  expect height_of(with_asides_that_fit(notes)) <= notes_frame.rows()
+  expect height_of(with_asides_that_fit(notes)) <= notes_frame.height()
 }
 
 test "a margin with room prints every note whole, and in order" {
@@ -24,5 +24,5 @@ test "a margin with room prints every note whole, and in order" {
 
 test "nine of the longest finding would fit the margin" {
   finding = "Specimen A was left 14 times, first for B. On top: 14 of 14, as demanded."
-  expect height_of(List.filled(9, finding)) <= notes_frame.rows()
+  expect height_of(List.filled(9, finding)) <= notes_frame.height()
 }
