@@ -34,8 +34,14 @@ pub fn window_on(bounds: Bounds) -> Window {
   }
 }
 
-// Rules lines `step` apart across a window.
-pub fn ruling(window: Window, step: Int) -> Text {
+// The two weights of line on graph paper, and how far apart each is ruled.
+pub table Ruling | step: Int {
+  fine           | square / 4
+  coarse         | square
+}
+
+pub fn Ruling.across(self, window: Window) -> Html {
+  step = @step
   var path = ""
   for x in window.left.ceil_div(step)..=window.right.floor_div(step) {
     path.add("M{x * step} {window.top}V{window.bottom}")
@@ -45,7 +51,7 @@ pub fn ruling(window: Window, step: Int) -> Text {
     path.add("M{window.left} {y * step}H{window.right}")
   }
 
-  path
+  "<path class='{@name}' d='{path}'/>\n"
 }
 
 // Draws the puzzle. It takes no thread, so it can't give one away. `knits` has a pattern for each

@@ -6,7 +6,7 @@ import ./grades { Technique }
 import ./hint_words
 import ./hints { Hint }
 import ./lettering { Column, Face }
-import ./page { Frame, margin }
+import ./page { Frame, Placement, margin }
 import ./pile { Bounds }
 import ./progress
 import ./stationery { right }
@@ -61,9 +61,12 @@ fn svg(trial: Trial, earlier: [Hint], own: [Hint], subtitle: Str) -> Text {
 
 // Centers a drawing of the pile in its frame, and numbers its rows and columns.
 fn picture(pile: Bounds, drawing: Html) -> Html {
-  size = page.square_size(pile, picture_frame)
-  left = (picture_frame.left + picture_frame.right - pile.columns() * size) / 2
-  upper = (picture_frame.top + picture_frame.bottom - pile.rows() * size) / 2
+  // This finds the pile's own corner, and the figure's origin follows from that. Centering the
+  // figure would round some pictures the other way, and a seed's pages must never change.
+  from_corner = Bounds { left: 0, top: 0, right: pile.columns(), bottom: pile.rows() }
+  Placement { x: left, y: upper, size } = page.centered(from_corner, picture_frame)
+  origin = Placement { x: left - pile.left * size, y: upper - pile.top * size, size }
+
   var labels = List<Html>()
   for column in 1..=pile.columns() {
     label = "c{column}"
@@ -75,13 +78,7 @@ fn picture(pile: Bounds, drawing: Html) -> Html {
     labels.push(Face.small.line_ending_at(left - 10, upper + row * size - size / 2 + 7, "r{row}"))
   }
 
-  window = figure.window_on(pile)
-  """
-    <g class='graph' transform='{page.placed(left - pile.left * size, upper - pile.top * size, size)}'>
-    <path class='coarse' d='{figure.ruling(window, figure.square)}'/>
-    {drawing}</g>
-    {labels}
-    """
+  "{page.on_paper(origin, figure.window_on(pile), [:coarse], drawing)}{labels}"
 }
 
 // A figure's smallest type is a demand's, which page.stet sets at 36 hundredths of a square. For

@@ -1,6 +1,6 @@
 // A printed page. Lengths here are in tenths of a millimeter.
 import markup
-import ./figure { Window }
+import ./figure { Ruling, Window }
 import ./pile { Bounds }
 
 // As wide as A4 and as tall as US Letter, so that it prints at full size on either.
@@ -65,26 +65,37 @@ pub fn square_size(pile: Bounds, frame: Frame) -> Int {
   )
 }
 
+// Where a figure's origin is on the page, and the size of its squares.
+pub data Placement { x: Int, y: Int, size: Int }
+
+// Puts a pile that has these bounds in the middle of a frame, as large as it fits.
+pub fn centered(pile: Bounds, frame: Frame) -> Placement {
+  size = square_size(pile, frame)
+  Placement {
+    x: (frame.left + frame.right - (pile.left + pile.right) * size) / 2,
+    y: (frame.top + frame.bottom - (pile.top + pile.bottom) * size) / 2,
+    size,
+  }
+}
+
+// Places a drawing, on paper that's ruled across a window.
+pub fn on_paper(at: Placement, window: Window, rulings: [Ruling], drawing: Html) -> Html {
+  lines = rulings.map(ruling => ruling.across(window))
+  "<g class='graph' transform='{placed(at.x, at.y, at.size)}'>\n{lines}{drawing}</g>\n"
+}
+
 // Fills a frame with graph paper, and centers on it a drawing of a pile that has these bounds.
 pub fn graph(frame: Frame, pile: Bounds, drawing: Html) -> Html {
-  size = square_size(pile, frame)
-  x = (frame.left + frame.right - (pile.left + pile.right) * size) / 2
-  y = (frame.top + frame.bottom - (pile.top + pile.bottom) * size) / 2
+  at = centered(pile, frame)
   window = Window {
-    left: (frame.left - x) * figure.square / size,
-    top: (frame.top - y) * figure.square / size,
-    right: (frame.right - x) * figure.square / size,
-    bottom: (frame.bottom - y) * figure.square / size,
+    left: (frame.left - at.x) * figure.square / at.size,
+    top: (frame.top - at.y) * figure.square / at.size,
+    right: (frame.right - at.x) * figure.square / at.size,
+    bottom: (frame.bottom - at.y) * figure.square / at.size,
   }
 
-  """
-    <g class='graph' transform='{placed(x, y, size)}'>
-    <path class='fine' d='{figure.ruling(window, figure.square / 4)}'/>
-    <path class='coarse' d='{figure.ruling(window, figure.square)}'/>
-    {drawing}</g>
-    <rect class='rule' x='{frame.left}' y='{frame.top}' width='{frame.width()}' height='{frame.height()}'/>
-
-    """
+  border: Html = "<rect class='rule' x='{frame.left}' y='{frame.top}' width='{frame.width()}' height='{frame.height()}'/>"
+  "{on_paper(at, window, [:fine, :coarse], drawing)}{border}\n"
 }
 
 // The transform that puts a figure's origin at (x, y), with squares of this size.
