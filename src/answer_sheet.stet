@@ -16,7 +16,7 @@ pub fn svg(trial: Trial) -> Text {
   (board, thread) = (trial.puzzle.board, trial.puzzle.thread)
   notes = List.filled_by(trial.cases.size, id => Note {
     text: findings.finding(board, thread, u8(id)),
-    aside: findings.reaction(board, thread, u8(id), 4 * trial.plan.number),
+    aside: findings.reaction(board, thread, u8(id), trial.plan.number),
   })
 
   page.document("One Needle, Several Socks: {trial.plan.title()}, answer", Html.join([

@@ -45,12 +45,16 @@ const reactions: List<Text> = [
   "Misses the hole.",
 ]
 
-// `variety` picks where in the list of reactions this sheet begins.
-pub fn reaction(board: Board, thread: [Spot], sock: SockId, variety: Size) -> Text {
+// Each trial begins this much further along the list, so that its answer sheet doesn't read like
+// the last one's. It shares no factor with the list's size, so each reaction takes a turn at the
+// start.
+const reactions_skipped_per_trial = 4
+
+pub fn reaction(board: Board, thread: [Spot], sock: SockId, trial_number: Size) -> Text {
   was_first = board.squares[thread[1]].sock() == sock
   has_knot = board.squares[board.knot].sock() == sock
   if was_first and has_knot { return "Was first and last. Is now unbearable." }
   if was_first { return "Was, in fact, here first." }
   if has_knot { return "Has the knot, and is telling everyone." }
-  reactions[(variety + Int(sock)) % reactions.size]
+  reactions[(reactions_skipped_per_trial * trial_number + Int(sock)) % reactions.size]
 }

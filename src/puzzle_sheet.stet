@@ -11,6 +11,7 @@ import ./stationery { Note, right }
 import ./stitches
 import ./trial { Trial }
 
+const log_baseline = 1855  // The headings of the log and the morale chart share it.
 const instructions_top = 1990
 
 pub fn svg(trial: Trial, start: HeadStart? = none) -> Text {
@@ -69,23 +70,34 @@ table stitched_caption(steps: Int) -> Text {
 }
 
 fn log(entry: Str) -> Html {
-  var column = Column { x: margin, y: 1855, width: stationery.graph_frame.width() }
+  var column = Column { x: margin, y: log_baseline, width: stationery.graph_frame.width() }
   column.add(:heading, "EXPERIMENTER'S LOG")
   column.add(:remark, entry)
   column.html()
 }
 
+// The chart's axes are its frame's left and bottom edges. Its points are set in from them, so that
+// no dot touches an axis.
+const chart_frame = Frame { left: stationery.notes_frame.left, top: 1870, right, bottom: 1965 }
+const first_trial_x = chart_frame.left + 14
+const trial_spacing = 34
+const no_morale_y = chart_frame.bottom - 8
+const full_morale_height = 80
+const dot_radius = 6
+
 // Plots morale up to this trial. It stays on the floor once the study's twelve trials are over.
 fn morale_chart(number: Int) -> Html {
-  (left, floor) = (stationery.notes_frame.left, 1965)
   points = List.filled_by(min(number, morale.readings.size + 1), at => {
-    (left + 14 + 34 * at, floor - 8 - morale.percent(at + 1) * 4 / 5)
+    height = full_morale_height * morale.percent(at + 1) / 100
+    (first_trial_x + trial_spacing * at, no_morale_y - height)
   })
 
+  axes = "M{chart_frame.left} {chart_frame.top}V{chart_frame.bottom}H{chart_frame.right}"
   line = points.map(((x, y)) => "{x} {y}").join("L")
-  dots: List<Html> = points.map(((x, y)) => "<circle class='ink' cx='{x}' cy='{y}' r='6'/>")
-  label = Face.heading.line(left, 1855, "MORALE: {morale.percent(number)}%")
-  "{label}<path class='rule' d='M{left} 1870V{floor}H{right}M{line}'/>{dots}\n"
+  dots: List<Html> =
+    points.map(((x, y)) => "<circle class='ink' cx='{x}' cy='{y}' r='{dot_radius}'/>")
+  label = Face.heading.line(chart_frame.left, log_baseline, "MORALE: {morale.percent(number)}%")
+  "{label}<path class='rule' d='{axes}M{line}'/>{dots}\n"
 }
 
 type Instruction = start | finish | switch | cross | count
