@@ -115,11 +115,9 @@ fn totals_without(groups: [Group], skipped: Int) -> Totals {
       Totals { bits }.includes(total_on_top(groups[..at], is_above) - left_out)
     }
 
-    if at != skipped {
-      proof shifts_totals(bits, group.if_above, group.if_beneath)
-    }
-
-    if at != skipped { bits = (bits << group.if_above) | (bits << group.if_beneath) }
+    if at == skipped { continue }
+    proof shifts_totals(bits, group.if_above, group.if_beneath)
+    bits = (bits << group.if_above) | (bits << group.if_beneath)
   }
 
   Totals { bits }

@@ -38,8 +38,8 @@ pub fn Draft.altered(self, edit rng: Rng) -> Draft? {
   var draft = copy self
   if rng.below(4) == 0 {
     draft.board.knot = try draft.move_knot(edit rng)
-  } else {
-    _ = try draft.reroute(edit rng)
+  } else if not draft.reroute(edit rng) {
+    return none
   }
 
   for spot in 0..grid.area {
@@ -60,14 +60,17 @@ fn Draft.move_knot(edit self, edit rng: Rng) -> Spot? {
 
 // Toggles the thread around a few neighboring blocks of four squares. That leaves no new loose end,
 // since each square of a block has two of its exits toggled.
-fn Draft.reroute(edit self, edit rng: Rng) -> Spot? {
+// Returns false if it strays off the pile or the paper, which leaves the draft unusable.
+fn Draft.reroute(edit self, edit rng: Rng) -> Bool {
   var corner: Spot = rng.below(grid.area)
   for _ in 0..rng.between(1, 4) {
-    for direction in Direction.all { corner = try @toggle(corner, direction) }
-    corner = try grid.neighbor(corner, any_direction(edit rng))
+    for direction in Direction.all { corner = @toggle(corner, direction) else return false }
+
+    // No block needs the last of these moves, but without it a seed would give other puzzles.
+    corner = grid.neighbor(corner, any_direction(edit rng)) else return false
   }
 
-  corner
+  true
 }
 
 fn any_direction(edit rng: Rng) -> Direction { Direction.all[rng.below(4)] }
