@@ -34,6 +34,15 @@ test "a study is saved as numbered sheets, and each says how to make it again" w
   })
 }
 
+test "the largest seed and the last trial's number are accepted" with scenarios {
+  set_time_limit(120s)
+  with_tool(() => {
+    expect run_command("out --seed 18446744073709551615 --first 999 --trials 1 --grade routine")
+      == CommandResult { stdout: "study-18446744073709551615-trial-999: routine, 5 socks\n" }
+    expect saved_paths().size == 2
+  })
+}
+
 test "a bad command line exits with 2" with scenarios {
   arguments = each(
     "",
@@ -50,6 +59,15 @@ test "a bad command line exits with 2" with scenarios {
   })
 }
 
+test "a number that's out of range is named, and nothing is saved" with scenarios {
+  (options, named) = each(("--first 999 --trials 2", "999"), ("--socks 4", "--socks"))
+  with_tool(() => {
+    result = run_command("out {options}")
+    expect result.exit_code == 2 and result.stdout == "" and result.stderr.contains(named)
+    expect saved_paths().is_empty()
+  })
+}
+
 test "--stitched takes only 1 to 8" with scenarios {
   count = each("0", "9", "-1", "1.5", "many", "")
   with_tool(() => {
@@ -61,10 +79,24 @@ test "--stitched takes only 1 to 8" with scenarios {
 
 // ---- The folder ----
 
+test "a missing folder is made, along with those above it" with scenarios {
+  set_time_limit(120s)
+  with_tool(() => {
+    expect run_command("a/b/c --seed 0 --first 3 --trials 2") == CommandResult {
+      stdout: "study-0-trial-003: routine, 5 socks\nstudy-0-trial-004: awkward, 6 socks\n",
+    }
+
+    expect saved("a/b/c/study-0-trial-003-routine-5.svg").contains(">TRIAL 003<")
+    expect saved("a/b/c/study-0-trial-004-awkward-6.svg").contains(">TRIAL 004<")
+  })
+}
+
 test "a folder that can't be made exits with 1" with scenarios {
   with_tool(files: [("taken", "a file")], () => {
     result = run_command("taken --seed 7")
-    expect result.exit_code == 1 and result.stderr.starts_with("socks: \"taken\"")
+    expect result.exit_code == 1
+      and result.stdout == ""
+      and result.stderr.starts_with("socks: \"taken\"")
   })
 }
 

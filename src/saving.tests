@@ -1,7 +1,7 @@
 // What a save keeps and replaces, even if the disk fails or another run is saving too.
 import server/scenarios { CommandResult, main_host, read_file, run_command, write_file }
 import ./failing_disk { Holding, Mishap, attempt_save, holdings, short_sheets }
-import ./first_trial { answer_file, first_sheets, hints_file, sheet_file }
+import ./first_trial { answer_file, first_hinted_line, first_sheets, hints_file, sheet_file }
 import ./machine { saved, saved_paths }
 import ./main { with_tool }
 
@@ -146,6 +146,19 @@ test "a full folder under a hint page's name stops the trial before it saves" wi
     result = run_command("{fourth_trial} --hints")
     expect result.exit_code == 1 and result.stdout == "" and result.stderr.contains(name)
     expect saved_paths() == ["out/{name}/keep"]
+  })
+}
+
+test "a hint page that can't be replaced ends the study, and the trial before it is saved"
+    with scenarios {
+  name = "study-7-trial-002-routine-5-hints-1.svg"
+  with_tool(() => {
+    write_file("out/{name}/keep", "x")
+    result = run_command("out --seed 7 --trials 3 --hints")
+    expect result.exit_code == 1
+      and result.stdout == first_hinted_line
+      and result.stderr.contains(name)
+    expect saved_paths() == [answer_file, hints_file(1), sheet_file, "out/{name}/keep"]
   })
 }
 

@@ -2,7 +2,7 @@
 import server/scenarios { CommandResult, main_host, run_command, write_file }
 import ./first_trial { first_line }
 import ./links { link_refusal }
-import ./machine { entries, replace_with_link }
+import ./machine { entries, replace_with_link, saved }
 import ./main { with_tool }
 
 fn twin_warning(file: Str) -> Text {
@@ -23,6 +23,21 @@ test "one trial at a second grade warns of the first" with scenarios {
     }
 
     expect entries("routine") == routine and entries("awkward").size == 2
+  })
+}
+
+test "a stitched puzzle is warned of too, by a run with hints" with scenarios {
+  set_time_limit(120s)
+  command = "out --seed 3 --first 2 --trials 1 --socks 5"
+  with_tool(() => {
+    expect run_command("{command} --grade troubling --stitched 1")
+      == CommandResult { stdout: "study-3-trial-002: troubling, 5 socks, 0 steps stitched\n" }
+    expect saved("out/study-3-trial-002-troubling-5.svg")
+      .contains(">No steps are stitched, as even")
+    expect run_command("{command} --grade grave --stitched 8 --hints") == CommandResult {
+      stdout: "study-3-trial-002: grave, 5 socks, 1 step stitched, 20 hints on 2 pages\n",
+      stderr: twin_warning("study-3-trial-002-troubling-5.svg"),
+    }
   })
 }
 
